@@ -1,0 +1,14 @@
+# Notes
+
+## Open questions
+- **What does a drowned tone look like?** SPEC.md doesn't say. Here it reads as heard, as it does on a threshold detector, so a jammed tone is a full row and a jammed slot is a full column. A row that's only partly lit counts as stray tones, and a tone that fades out counts as missing.
+- **How many tones?** SPEC.md gives no number. Here it's 2 to 64, so that a slot is one machine word.
+
+## Rules that always hold
+1. Every codeword uses each tone exactly once.
+2. Any two codewords differ in at least the promised number of slots.
+3. If the jammed tones and slots together are fewer than that distance, and nothing else is wrong, I get the command that was sent.
+4. If two commands fit what was heard equally well, I'm told that it's undecodable, and get neither.
+5. Jamming alone, however heavy, never turns my command into another one.
+6. The interference that I'm told about is what was on the wire, as far as the grid can show it.
+7. A sender and a receiver that ask for the same codebook get the same codewords.

@@ -1,0 +1,126 @@
+// The grid of tones heard over time, and the jamming that shows in it.
+
+// A slot's tones are the bits of one u64.
+pub const max_tones = 64
+
+// A frame has as many slots as there are tones.
+pub type ToneCount = Int where 2 <= it <= max_tones
+
+// Bit t of `tones` says that tone t is drowned in every slot, as by a charger's whine. Bit s of
+// `slots` says that every tone is drowned in slot s, as by a dimmer's click.
+pub data Jamming { tones: u64 = 0, slots: u64 = 0 }
+
+// The jammed tones and slots together, which is the number to compare with a codebook's distance.
+pub fn Jamming.count(self) -> Int { @tones.count_ones() + @slots.count_ones() }
+
+Jamming is Shown {
+  fn text(self) -> Text {
+    var parts = List<Text>()
+    if @tones != 0 { parts.push("whine on {numbered("tone", @tones)}") }
+    if @slots != 0 { parts.push("clicks in {numbered("slot", @slots)}") }
+    if parts.is_empty() { "no jamming" } else { parts.join("; ") }
+  }
+}
+
+fn numbered(noun: Str, mask: u64) -> Text {
+  var numbers = List<Text>()
+  for number in 0..max_tones {
+    if has_bit(mask, number) { numbers.push("{number}") }
+  }
+
+  "{noun}{if numbers.size > 1 { "s" } else { "" }} {numbers.join(", ")}"
+}
+
+// One frame, with a row for each tone and a column for each slot. Bit t of columns[s] says that
+// tone t was heard in slot s. The bits and columns outside the frame are all 0.
+pub type Grid { pub readonly tones: ToneCount, columns: [u64; max_tones] }
+
+pub type GridError = bad_slot_count(Int) | unknown_tone(Int)
+
+GridError is Shown {
+  fn text(self) -> Text {
+    match self {
+      :bad_slot_count(count) => "a grid has 2 to {max_tones} slots, and not {count}"
+      :unknown_tone(slot) => "slot {slot} has a tone that's outside the grid"
+    }
+  }
+}
+
+pub fn Grid.silent(tones: ToneCount) -> Grid { Grid { tones, columns: [0; max_tones] } }
+
+// Takes a detector's output, which is a word for each slot, with bit t set if it heard tone t.
+pub fn Grid.of_slots(slots: [u64]) -> Grid fails GridError {
+  tones = ToneCount.of(slots.size) else fail :bad_slot_count(slots.size)
+  var grid = Grid.silent(tones)
+  for slot, heard in slots {
+    if heard > low_bits(tones) { fail :unknown_tone(slot) }
+    grid.columns[slot] = heard
+  }
+
+  grid
+}
+
+// Returns a word for each slot, as `of_slots` takes them.
+pub fn Grid.slots(self) -> [u64] { @columns[..@tones] }
+
+pub fn Grid.has(self, tone: Int, slot: Int) -> Bool {
+  require 0 <= tone < @tones, 0 <= slot < @tones
+
+  has_bit(@columns[slot], tone)
+}
+
+pub fn Grid.set(edit self, tone: Int, slot: Int, is_heard: Bool = true) {
+  require 0 <= tone < @tones, 0 <= slot < @tones
+
+  bit = u64(1) << tone
+  @columns[slot] = if is_heard { @columns[slot] | bit } else { @columns[slot] & ~bit }
+}
+
+// Fills the jammed rows and columns. Jamming outside the frame has no effect on it.
+pub fn Grid.jam(edit self, jamming: Jamming) {
+  all = low_bits(@tones)
+  for slot in 0..@tones {
+    @columns[slot] |= if has_bit(jamming.slots, slot) { all } else { jamming.tones & all }
+  }
+}
+
+// Finds the full rows and columns.
+pub fn Grid.jamming(self) -> Jamming {
+  all = low_bits(@tones)
+  var tones = all, slots: u64 = 0
+  for slot in 0..@tones {
+    tones &= @columns[slot]
+    slots |= u64(@columns[slot] == all) << slot
+  }
+
+  // When one slot is left, the tone that was sent in it fills its own row, and isn't a whine. The
+  // same goes for the slot of the one tone that's left.
+  if (slots ^ all).is_power_of_two() and tones.is_power_of_two() { return Jamming { slots } }
+  if (tones ^ all).is_power_of_two() and slots.is_power_of_two() { return Jamming { tones } }
+  Jamming { tones, slots }
+}
+
+// Draws a line for each tone, from tone 0 down, with # where it was heard.
+Grid is Shown {
+  fn text(self) -> Text {
+    var drawing = ""
+    for tone in 0..@tones {
+      if tone > 0 { drawing.push('\n') }
+      for slot in 0..@tones {
+        drawing.push(if @has(tone, slot) { '#' } else { '.' })
+      }
+    }
+
+    drawing
+  }
+}
+
+Grid is Equal
+
+pub inline fn low_bits(count: ToneCount) -> u64 { u64.max_value() >> (64 - count) }
+
+pub inline fn has_bit(mask: u64, at: Int) -> Bool {
+  require 0 <= at < 64
+
+  (mask >> at) & 1 == 1
+}

@@ -3,9 +3,112 @@
 
 pub module
 
+import ./codewords { Codewords }
 import ./grid
+import ./scoring { Scorer }
 
 pub type ToneCount = grid.ToneCount
+pub type Distance = codewords.Distance
 pub type Grid = grid.Grid
 pub type GridError = grid.GridError
 pub type Jamming = grid.Jamming
+
+// A codeword for each command. Commands are numbered from 0.
+pub type Codebook { code: Codewords, scorer: Scorer }
+
+pub type TableError = empty | not_an_ordering(Size) | too_close(Size, Size)
+
+TableError is Shown {
+  fn text(self) -> Text {
+    match self {
+      :empty => "the table has no codewords"
+      :not_an_ordering(command) => "codeword {command} doesn't use each tone exactly once"
+      :too_close(a, b) => "codewords {a} and {b} differ in fewer slots than the distance"
+    }
+  }
+}
+
+// Makes a codebook from your own table, which lists the tone for each slot of each command.
+pub fn Codebook.of(tones: ToneCount, distance: Distance, table: [List<u8>]) -> Codebook
+    fails TableError {
+  if table.is_empty() { fail :empty }
+  var code = Codewords.new(tones, distance)
+  for command, word in table {
+    match code.add(word) {
+      none => {}
+      some(:not_an_ordering) => fail :not_an_ordering(command)
+      some(:too_close_to(earlier)) => fail :too_close(earlier, command)
+    }
+  }
+
+  codebook_for(code)
+}
+
+fn codebook_for(take code: Codewords) -> Codebook { Codebook { scorer: Scorer.new(code), code } }
+
+pub fn Codebook.tones(self) -> ToneCount { @code.tones }
+
+// Any two codewords differ in at least this many slots.
+pub fn Codebook.distance(self) -> Distance { @code.distance }
+
+pub fn Codebook.commands(self) -> Size { @code.words.size }
+
+// Returns the tone to send in each slot.
+pub fn Codebook.codeword(self, command: Size) -> [u8] {
+  require command < @commands()
+
+  @code.words[command]
+}
+
+// Returns the grid that a quiet wire would deliver.
+pub fn Codebook.encode(self, command: Size) -> Grid {
+  require command < @commands()
+
+  var frame = Grid.silent(@tones())
+  for slot, tone in @codeword(command) { frame.set(tone, slot) }
+  frame
+}
+
+// How the grid differs from the command's codeword. Outside the jamming, `missing` counts the tones
+// that were sent and not heard, and `stray` those that were heard and not sent.
+pub data Interference { jamming: Jamming, missing: Size = 0, stray: Size = 0 }
+
+Interference is Shown {
+  fn text(self) -> Text {
+    var description = "{@jamming}"
+    if @missing > 0 {
+      description.add("; {@missing.with_noun("missing tone", "missing tones")}")
+    }
+
+    if @stray > 0 {
+      description.add("; {@stray.with_noun("stray tone", "stray tones")}")
+    }
+
+    description
+  }
+}
+
+pub data Reception { command: Size, interference: Interference }
+
+// - exact: the grid is this command's codeword plus jamming, and no other's.
+// - nearest: this command fits best, but tones are missing or stray. Noise on an idle wire can give
+//   this too, so look at how many before you act on it.
+// - undecodable: several commands tie.
+pub type Decoded = exact(Reception) | nearest(Reception) | undecodable(Jamming)
+
+pub fn Codebook.decode(self, heard: Grid) -> Decoded {
+  require heard.tones == @tones()
+
+  jamming = heard.jamming()
+  best = @scorer.best(heard, jamming) else return :undecodable(jamming)
+  command = best.command
+  if best.faults == 0 {
+    return :exact(Reception { command, interference: Interference { jamming } })
+  }
+
+  // Jammed cells are all heard, so none of them is counted here.
+  var missing = 0
+  for slot, tone in @codeword(command) { missing += Int(not heard.has(tone, slot)) }
+  interference = Interference { jamming, missing, stray: best.faults - missing }
+  :nearest(Reception { command, interference })
+}

@@ -13,7 +13,10 @@ import ./codewords { Distance }
 import ./field { Field }
 import ./grid { ToneCount }
 
-type Kind = rotations | affine(Field) | projective(Field) | even_orderings | all_orderings
+// Below this many tones, shuffles alone find more codewords than the rotations leave room for.
+const few_tones = 20
+
+type Kind = empty | rotations | affine(Field) | projective(Field) | even_orderings | all_orderings
 
 pub type Family { tones: ToneCount, kind: Kind }
 
@@ -30,12 +33,15 @@ fn largest_kind(tones: ToneCount, distance: Distance) -> Kind {
     if Field.of_size(size) is some(field) { return :projective(field) }
   }
 
-  if distance < tones and Field.of_size(tones) is some(field) { :affine(field) } else { :rotations }
+  if distance >= tones { return :rotations }
+  if Field.of_size(tones) is some(field) { return :affine(field) }
+  if tones < few_tones { :empty } else { :rotations }
 }
 
 // Returns none once the index is past the family's last word.
 pub fn Family.word(self, index: Size) -> List<u8>? {
   match @kind {
+    :empty => none
     :rotations => if index < @tones { @tabulate(slot => (slot + index) % @tones) } else { none }
     :affine(field) => @field_word(field, index, 1)
     :projective(field) => @field_word(field, index, field.size + 1)

@@ -33,5 +33,9 @@ test checked_size {
 
 test "a family for fewer tones is used where there's none for all of them" {
   expect checked_size(7, 4) == 120
-  expect checked_size(6, 5) == 6
+}
+
+test "rotations are the last resort, unless the search does better without them" {
+  expect checked_size(22, 21) == 22
+  expect checked_size(6, 5) == 0
 }

@@ -6,6 +6,7 @@ pub module
 import ./codewords { Codewords }
 import ./grid
 import ./scoring { Scorer }
+import ./search
 
 pub type ToneCount = grid.ToneCount
 pub type Distance = codewords.Distance
@@ -15,6 +16,58 @@ pub type Jamming = grid.Jamming
 
 // A codeword for each command. Commands are numbered from 0.
 pub type Codebook { code: Codewords, scorer: Scorer }
+
+pub type CommandCount = Int where 1 <= it <= 1 << 56
+
+// How many shuffles in a row may fail before the search for codewords gives up.
+pub const default_patience = 10_000
+
+// impossible has the most codewords that any code could have, and not_found has how many were
+// found.
+pub type BuildError = impossible(Int) | not_found(Size)
+
+BuildError is Shown {
+  fn text(self) -> Text {
+    match self {
+      :impossible(most) => "no code with these tones and this distance has over {most} codewords"
+      :not_found(found) => "the search ran out of patience after {found} codewords"
+    }
+  }
+}
+
+// Builds a codebook whose codewords differ in at least `distance` slots. A command's codeword
+// depends only on the tones and the distance, so commands can be added without changing the earlier
+// ones. Every pair is checked, so the time grows with the square of `commands`.
+pub fn Codebook.new(
+  tones: ToneCount,
+  distance: Distance,
+  commands: CommandCount,
+  patience: Size = default_patience,
+) -> Codebook fails BuildError {
+  claim if succeeds {
+    result.tones() == tones and result.distance() == distance and result.commands() == commands
+  }
+
+  if search.upper_bound(tones, distance) is some(most) and commands > most {
+    fail :impossible(most)
+  }
+
+  code = search.collect(tones, distance, commands, patience)
+  if code.words.size < commands { fail :not_found(code.words.size) }
+  codebook_for(code)
+}
+
+// Builds the codebook with the largest distance at which `new` finds enough codewords.
+pub fn Codebook.strongest(tones: ToneCount, commands: CommandCount) -> Codebook fails BuildError {
+  claim if succeeds { result.tones() == tones and result.commands() == commands }
+
+  for distance in reverse 3..tones + 1 {
+    return Codebook.new(tones, distance, commands) catch _ { continue }
+  }
+
+  // Any two orderings differ in two slots, so there's nothing weaker to try.
+  Codebook.new(tones, 2, commands)
+}
 
 pub type TableError = empty | not_an_ordering(Size) | too_close(Size, Size)
 

@@ -76,3 +76,71 @@ test "every grid of three tones decodes as the plain decoder says" {
     expect book.decode(heard) == plain_decode(book, heard)
   }
 }
+
+fn table_of(book: Codebook) -> List<List<u8>> { book.code.words }
+
+test "a codebook that's built keeps both rules" {
+  tones = each(2, 3, 6, 7, 10, 15, 33, 64)
+  book = Codebook.strongest(tones, min(each(2, 20, 150), tones * tones - tones))
+  table = table_of(book)
+  for command, word in table {
+    expect word.sorted() == List.filled_by(tones, tone => u8(tone))
+    for other in table[..command] {
+      expect List.filled_by(tones, slot => Int(word[slot] != other[slot])).sum() >= book.distance()
+    }
+  }
+}
+
+test "a codebook that can't be built says why" {
+  expect Codebook.new(8, 7, 57) fails :impossible(56)
+  expect Codebook.new(4, 5, 2) fails :impossible(1)
+  expect Codebook.strongest(4, 25) fails :impossible(24)
+  expect Codebook.new(8, 4, 337, patience: 0) fails :not_found(336)
+  expect Codebook.new(8, 4, 337).commands() == 337
+  expect "{BuildError.impossible(56)}".ends_with("has over 56 codewords")
+  expect "{BuildError.not_found(9)}" == "the search ran out of patience after 9 codewords"
+}
+
+fn strongest_distance(tones: ToneCount, commands: CommandCount) -> Int {
+  Codebook.strongest(tones, commands).distance()
+}
+
+test strongest_distance {
+  2, 2    => 2
+  4, 13   => 2
+  6, 12   => 5
+  8, 8    => 8
+  8, 9    => 7
+  8, 56   => 7
+  8, 57   => 6
+  16, 240 => 15
+  64, 65  => 63
+}
+
+test "adding commands leaves the earlier codewords alone" {
+  (tones, distance) = each((8, 6), (7, 4), (15, 13))
+  expect table_of(Codebook.new(tones, distance, 60))[..40]
+    == table_of(Codebook.new(tones, distance, 40))
+}
+
+fn last_codeword(tones: ToneCount, distance: Distance, commands: CommandCount) -> List<u8> {
+  copy Codebook.new(tones, distance, commands).codeword(commands - 1)
+}
+
+// Installed devices would take each other's commands for different ones if any of these changed.
+test last_codeword {
+  6, 6, 5    => [4, 5, 0, 1, 2, 3]
+  8, 7, 40   => [7, 2, 6, 3, 5, 0, 4, 1]
+  9, 8, 50   => [4, 1, 7, 0, 6, 3, 8, 5, 2]
+  10, 8, 300 => [6, 3, 8, 4, 5, 7, 9, 1, 0, 2]
+  7, 4, 100  => [2, 0, 5, 3, 1, 4, 6]
+  6, 3, 200  => [1, 4, 0, 2, 3, 5]
+  5, 2, 77   => [1, 4, 2, 0, 3]
+  10, 9, 12  => [9, 5, 0, 6, 2, 4, 7, 1, 8, 3]
+  8, 4, 340  => [0, 7, 5, 2, 6, 3, 1, 4]
+}
+
+test "there's a command for each tone at the two largest distances" {
+  tones = each(2..=64)
+  expect Codebook.new(tones, tones - each(0, 1), tones).commands() == tones
+}

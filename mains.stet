@@ -7,12 +7,20 @@ import ./codewords { Codewords }
 import ./grid
 import ./scoring { Scorer }
 import ./search
+import ./wire
 
 pub type ToneCount = grid.ToneCount
 pub type Distance = codewords.Distance
 pub type Grid = grid.Grid
 pub type GridError = grid.GridError
 pub type Jamming = grid.Jamming
+pub type Wire = wire.Wire
+pub type Noise = wire.Noise
+pub type Charger = wire.Charger
+pub type Dimmer = wire.Dimmer
+pub type Tone = wire.Tone
+pub type Period = wire.Period
+pub type Chance = wire.Chance
 
 // A codeword for each command. Commands are numbered from 0.
 pub type Codebook { code: Codewords, scorer: Scorer }

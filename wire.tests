@@ -1,0 +1,46 @@
+fn diagonal() -> Grid { Grid.of_slots([1, 2, 4, 8]) }
+
+fn cells_heard(frame: Grid) -> Int { frame.slots().sum(slot => slot.count_ones()) }
+
+test "a quiet wire changes nothing" {
+  var wire = Wire.new(Noise {})
+  expect wire.carry(diagonal()) == diagonal()
+}
+
+test "a charger drowns its tone in every frame" {
+  var wire = Wire.new(Noise { chargers: [Charger { tone: 1 }, Charger { tone: 63 }] })
+  for _ in 0..3 {
+    expect "{wire.carry(diagonal())}" == "#...\n####\n..#.\n...#"
+  }
+}
+
+test "a dimmer's clicks drift from frame to frame" {
+  var wire = Wire.new(Noise { dimmers: [Dimmer { period: 3, delay: 5 }] })
+  for slots in [u64(0), 0b0010, 0b1001, 0b0100] {
+    expect wire.carry(diagonal()).jamming() == Jamming { slots }
+  }
+}
+
+test "a dimmer with the longest period clicks once" {
+  var wire = Wire.new(Noise { dimmers: [Dimmer { period: Int.max_value(), delay: 1 }] })
+  expect wire.carry(diagonal()).jamming() == Jamming { slots: 0b10 }
+  expect wire.carry(diagonal()) == diagonal()
+}
+
+test "jamming is heard even where every tone goes missing" {
+  var wire = Wire.new(Noise { chargers: [Charger { tone: 0 }], missing_chance: 1.0 })
+  expect "{wire.carry(diagonal())}" == "####\n....\n....\n...."
+}
+
+test "tones stray at the given rate, and the same way for the same seed" {
+  noise = Noise { stray_chance: 0.25 }
+  var wire = Wire.new(noise, 7), twin = Wire.new(noise, 7), stray = 0
+  for _ in 0..1000 {
+    heard = wire.carry(diagonal())
+    expect heard == twin.carry(diagonal())
+    stray += cells_heard(heard) - 4
+  }
+
+  // A quarter of 12,000 cells, give or take four standard deviations.
+  expect 2810 < stray < 3190
+}

@@ -1,7 +1,7 @@
 // Times building a codebook, and decoding three kinds of frame with it.
-import extra/timing
 import mains { Codebook, Distance, Grid, Jamming, ToneCount }
 import random
+import extra/timing
 
 // Frames with `jams` jammed lines and `flips` flipped cells.
 fn frames(book: Codebook, jams: Size, flips: Size) -> List<Grid> {

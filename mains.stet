@@ -7,6 +7,7 @@ import ./codewords { Codewords }
 import ./grid
 import ./scoring { Scorer }
 import ./search
+import ./shortcut { Shortcut }
 import ./wire
 
 pub type ToneCount = grid.ToneCount
@@ -23,7 +24,7 @@ pub type Period = wire.Period
 pub type Chance = wire.Chance
 
 // A codeword for each command. Commands are numbered from 0.
-pub type Codebook { code: Codewords, scorer: Scorer }
+pub type Codebook { code: Codewords, scorer: Scorer, shortcut: Shortcut }
 
 pub type CommandCount = Int where 1 <= it <= 1 << 56
 
@@ -105,7 +106,9 @@ pub fn Codebook.of(tones: ToneCount, distance: Distance, table: [List<u8>]) -> C
   codebook_for(code)
 }
 
-fn codebook_for(take code: Codewords) -> Codebook { Codebook { scorer: Scorer.new(code), code } }
+fn codebook_for(take code: Codewords) -> Codebook {
+  Codebook { scorer: Scorer.new(code), shortcut: Shortcut.new(code), code }
+}
 
 pub fn Codebook.tones(self) -> ToneCount { @code.tones }
 
@@ -161,7 +164,8 @@ pub fn Codebook.decode(self, heard: Grid) -> Decoded {
   require heard.tones == @tones()
 
   jamming = heard.jamming()
-  best = @scorer.best(heard, jamming) else return :undecodable(jamming)
+  found = @shortcut.best(@code, heard, jamming) else @scorer.best(heard, jamming)
+  best = found else return :undecodable(jamming)
   command = best.command
   if best.faults == 0 {
     return :exact(Reception { command, interference: Interference { jamming } })

@@ -99,8 +99,18 @@ test "a missing or stray tone costs no more than a jammed line" (tones: ToneCoun
 
 test "any noise decodes as the plain decoder says" (tones: ToneCount, seed: u64) {
   var rng = random.new(seed)
-  book = random_book(edit rng, tones)
-  for _ in 0..6 {
+  compare_with_plain(edit rng, random_book(edit rng, tones), 6)
+}
+
+test "a large codebook decodes as the plain decoder says" {
+  var rng = random.new(1)
+  (tones, distance, commands) = each((6, 2, 720), (8, 6, 336), (10, 8, 720), (17, 15, 1001))
+  compare_with_plain(edit rng, Codebook.new(tones, distance, commands), 60)
+}
+
+fn compare_with_plain(edit rng: random.Rng, book: Codebook, frames: Size) {
+  tones = book.tones()
+  for _ in 0..frames {
     jamming = random_jamming(edit rng, tones, rng.below(tones + 3))
     var heard = jammed(book, rng.below(book.commands()), jamming)
 
@@ -110,6 +120,16 @@ test "any noise decodes as the plain decoder says" (tones: ToneCount, seed: u64)
     }
 
     flip_cells(edit rng, edit heard, rng.choice([0, 1, 3, tones, tones * tones]) else 0)
+    expect book.decode(heard) == plain_decode(book, heard)
+  }
+}
+
+test "every grid of four tones decodes as the plain decoder says" {
+  set_time_limit(120s)
+  (distance, commands) = each((4, 4), (3, 12))
+  book = Codebook.new(4, distance, commands)
+  for cells in 0..1 << 16 {
+    heard = Grid.of_slots([0, 4, 8, 12].map(shift => u64((cells >> shift) & 15)))
     expect book.decode(heard) == plain_decode(book, heard)
   }
 }

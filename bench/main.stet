@@ -3,19 +3,19 @@ import mains { Codebook, Distance, Grid, Jamming, ToneCount }
 import random
 import extra/timing
 
-// Frames with `jams` jammed lines and `flips` flipped cells.
+// Frames with `flips` flipped cells under `jams` jammed lines, as a Wire makes them.
 fn frames(book: Codebook, jams: Size, flips: Size) -> List<Grid> {
   var rng = random.new(1)
   List.filled_by(256, _ => {
     var heard = book.encode(rng.below(book.commands()))
-    for _ in 0..jams {
-      line = u64(1) << rng.below(book.tones())
-      heard.jam(if rng.chance(0.5) { Jamming { tones: line } } else { Jamming { slots: line } })
-    }
-
     for _ in 0..flips {
       (tone, slot) = (rng.below(book.tones()), rng.below(book.tones()))
       heard.set(tone, slot, not heard.has(tone, slot))
+    }
+
+    for _ in 0..jams {
+      line = u64(1) << rng.below(book.tones())
+      heard.jam(if rng.chance(0.5) { Jamming { tones: line } } else { Jamming { slots: line } })
     }
 
     heard

@@ -1,0 +1,88 @@
+// Finds the winner without scoring every codeword, when the damage is less than the distance. An
+// index guesses the command from the slots that are still clean, and that one's score settles it.
+import ./codewords { Codewords }
+import ./grid { Grid, Jamming, ToneCount, has_bit, low_bits }
+import ./scoring { Best }
+
+// For each cell of the grid, a bit set of the commands that use it. Each set has `stride` words.
+pub type Shortcut { tones: ToneCount, stride: Size, users: List<u64> }
+
+// The sets are read this many words at a time.
+const lanes = 4
+
+pub fn Shortcut.new(code: Codewords) -> Shortcut {
+  (tones, stride) = (code.tones, code.words.size.ceil_div(64).round_up(lanes))
+  var users = List.filled(tones * tones * stride, u64(0))
+  for command, word in code.words {
+    for slot, tone in word {
+      users[(slot * tones + tone) * stride + command / 64] |= u64(1) << (command % 64)
+    }
+  }
+
+  Shortcut { tones, stride, users }
+}
+
+// Returns what scoring every codeword would, or none if it can't tell.
+pub simd fn Shortcut.best(self, code: Codewords, grid: Grid, jamming: Jamming) -> Best? {
+  require grid.tones == @tones, code.tones == @tones
+
+  // Two codewords differ in at least twice this many clear cells. So one with fewer faults than
+  // this is nearer to the grid than any other.
+  margin = code.distance - jamming.count()
+  if margin <= 0 { return none }
+
+  slots = grid.slots()
+  clear_tones = low_bits(@tones) & ~jamming.tones
+  var clean_slots: u64 = 0
+  for slot, heard in slots {
+    clean_slots |= u64((heard & clear_tones).count_ones() == 1) << slot
+  }
+
+  clean_slots &= ~jamming.slots
+
+  // No two codewords agree in this many slots.
+  needed = @tones - code.distance + 1
+  if clean_slots.count_ones() < needed { return none }
+  command = try @user_of(slots, clear_tones, clean_slots, needed)
+
+  word = code.words[command]
+  var faults = 0
+  for slot, heard in slots {
+    clear = if has_bit(jamming.slots, slot) { 0 } else { clear_tones }
+    faults += ((heard ^ (u64(1) << word[slot])) & clear).count_ones()
+  }
+
+  if faults < margin { Best { command, faults } } else { none }
+}
+
+// Finds the command that has the clear tone which was heard in each of the first clean slots.
+inline fn Shortcut.user_of(
+  self,
+  slots: [u64],
+  clear_tones: u64,
+  clean_slots: u64,
+  needed: Int,
+) -> Size? {
+  for start in 0..@stride by lanes {
+    var left = [u64.max_value(); lanes], unread = clean_slots
+    for _ in 0..needed {
+      slot = unread.trailing_zeros()
+      unread &= unread - 1
+      at = (slot * @tones + (slots[slot] & clear_tones).trailing_zeros()) * @stride + start
+      users = @users[at..at + lanes]
+      for k in 0..lanes { left[k] &= users[k] }
+    }
+
+    var occupied: u32 = 0
+    for k in 0..lanes {
+      occupied |= if left[k] != 0 { u32(1) << k } else { 0 }
+    }
+
+    if occupied != 0 {
+      lane = occupied.trailing_zeros()
+      return (start + lane) * 64 + left[lane].trailing_zeros()
+    }
+  }
+
+  none
+}

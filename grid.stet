@@ -46,7 +46,14 @@ GridError is Shown {
   }
 }
 
-pub fn Grid.silent(tones: ToneCount) -> Grid { Grid { tones, columns: [0; max_tones] } }
+pub fn Grid.silent(tones: ToneCount) -> Grid {
+  claim result.tones == tones
+  claim every tone in 0..tones {
+    every slot in 0..tones { not result.has(tone, slot) }
+  }
+
+  Grid { tones, columns: [0; max_tones] }
+}
 
 // Takes a detector's output, which is a word for each slot, with bit t set if it heard tone t.
 pub fn Grid.of_slots(slots: [u64]) -> Grid fails GridError {
@@ -71,6 +78,13 @@ pub fn Grid.has(self, tone: Int, slot: Int) -> Bool {
 
 pub fn Grid.set(edit self, tone: Int, slot: Int, is_heard: Bool = true) {
   require 0 <= tone < @tones, 0 <= slot < @tones
+  claim @tones == old @tones
+  claim every row in 0..@tones {
+    every column in 0..@tones {
+      @has(row, column)
+        == if row == tone and column == slot { is_heard } else { (old self).has(row, column) }
+    }
+  }
 
   bit = u64(1) << tone
   @columns[slot] = if is_heard { @columns[slot] | bit } else { @columns[slot] & ~bit }
@@ -78,6 +92,16 @@ pub fn Grid.set(edit self, tone: Int, slot: Int, is_heard: Bool = true) {
 
 // Fills the jammed rows and columns. Jamming outside the frame has no effect on it.
 pub fn Grid.jam(edit self, jamming: Jamming) {
+  claim @tones == old @tones
+  claim every tone in 0..@tones {
+    every slot in 0..@tones {
+      @has(tone, slot)
+        == ((old self).has(tone, slot)
+          or has_bit(jamming.tones, tone)
+          or has_bit(jamming.slots, slot))
+    }
+  }
+
   all = low_bits(@tones)
   for slot in 0..@tones {
     @columns[slot] |= if has_bit(jamming.slots, slot) { all } else { jamming.tones & all }

@@ -127,6 +127,10 @@ pub fn Codebook.codeword(self, command: Size) -> [u8] {
 // Returns the grid that a quiet wire would deliver.
 pub fn Codebook.encode(self, command: Size) -> Grid {
   require command < @commands()
+  claim result.tones == @tones()
+  claim every tone in 0..@tones() {
+    every slot in 0..@tones() { result.has(tone, slot) == (@codeword(command)[slot] == tone) }
+  }
 
   var frame = Grid.silent(@tones())
   for slot, tone in @codeword(command) { frame.set(tone, slot) }

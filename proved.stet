@@ -51,12 +51,6 @@ proof fn no_tone_repeats(word: [u8], tones: Int) {
 proof fn repeat_counts_twice(word: [u8], earlier: Int, later: Int, tone: Int) {
   require 0 <= earlier < later < word.size
   claim if word[earlier] == tone and word[later] == tone { word.count(used => used == tone) >= 2 }
-
-  count_join(word[..later], word[later..], used => used == tone)
-  count_range(word[..later], used => used == tone)
-  count_range(word[later..], used => used == tone)
-  prove word[..later] + word[later..] == word
-  prove word[..later][earlier] == word[earlier] and word[later..][0] == word[later]
 }
 
 // If jamming covers each of the first `end` slots where `other` differs from `sent`, it has at

@@ -39,3 +39,15 @@ test "rotations are the last resort, unless the search does better without them"
   expect checked_size(22, 21) == 22
   expect checked_size(6, 5) == 0
 }
+
+test "words from all through each family keep its distance" {
+  tones = each(2..=64)
+  for distance in 1..=tones {
+    family = Family.largest(tones, distance)
+    var code = Codewords.new(tones, distance), index = 0
+    while index < 300_000 and family.word(index) is some(word) {
+      expect code.add(word) is none
+      index += index / 2 + 1
+    }
+  }
+}

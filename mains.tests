@@ -94,6 +94,7 @@ test "a codebook that's built keeps both rules" {
 test "a codebook that can't be built says why" {
   expect Codebook.new(8, 7, 57) fails :impossible(56)
   expect Codebook.new(4, 5, 2) fails :impossible(1)
+  expect Codebook.new(2, each(3, 64), 1).commands() == 1
   expect Codebook.strongest(4, 25) fails :impossible(24)
   expect Codebook.new(8, 4, 337, patience: 0) fails :not_found(336)
   expect Codebook.new(8, 4, 337).commands() == 337

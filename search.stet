@@ -10,6 +10,7 @@ const seed = 50
 // Returns fewer words than are wanted if `patience` shuffles in a row are too close to earlier
 // ones.
 pub fn collect(tones: ToneCount, distance: Distance, wanted: Size, patience: Size) -> Codewords {
+  require distance <= tones or wanted <= 1
   claim result.tones == tones and result.distance == distance and result.words.size <= wanted
 
   var code = Codewords.new(tones, distance)

@@ -145,3 +145,13 @@ test "there's a command for each tone at the two largest distances" {
   tones = each(2..=64)
   expect Codebook.new(tones, tones - each(0, 1), tones).commands() == tones
 }
+
+fn capacity(tones: ToneCount, distance: Distance) -> Int {
+  code = search.collect(tones, distance, 5000, default_patience)
+  code.words.size
+}
+
+test "README.md's counts that come from the search" {
+  expect capacity(12, 11) == 21
+  expect capacity(16, 13) == 243
+}

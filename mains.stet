@@ -3,7 +3,7 @@
 
 pub module
 
-import ./codewords { Codewords }
+import ./codewords { Codewords, slots_apart, uses_each_tone_once }
 import ./grid
 import ./scoring { Scorer }
 import ./search
@@ -69,6 +69,15 @@ pub fn Codebook.new(
 // Builds the codebook with the largest distance at which `new` finds enough codewords.
 pub fn Codebook.strongest(tones: ToneCount, commands: CommandCount) -> Codebook fails BuildError {
   claim if succeeds { result.tones() == tones and result.commands() == commands }
+  claim if succeeds {
+    Codebook.new(tones, result.distance(), commands) returns book and identical(book, result)
+  }
+
+  claim every distance in 2..tones + 1 {
+    if Codebook.new(tones, distance, commands) returns _ {
+      succeeds and result.distance() >= distance
+    }
+  }
 
   for distance in reverse 3..tones + 1 {
     return Codebook.new(tones, distance, commands) catch _ { continue }
@@ -93,9 +102,19 @@ TableError is Shown {
 // Makes a codebook from your own table, which lists the tone for each slot of each command.
 pub fn Codebook.of(tones: ToneCount, distance: Distance, table: [List<u8>]) -> Codebook
     fails TableError {
+  claim succeeds == is_code(table, tones, distance)
+  claim if succeeds {
+    result.tones() == tones
+      and result.distance() == distance
+      and result.commands() == table.size
+      and every command, word in table { result.codeword(command) == word }
+  }
+
   if table.is_empty() { fail :empty }
   var code = Codewords.new(tones, distance)
   for command, word in table {
+    invariant code.words == table[..command]
+
     match code.add(word) {
       none => {}
       some(:not_an_ordering) => fail :not_an_ordering(command)
@@ -104,6 +123,15 @@ pub fn Codebook.of(tones: ToneCount, distance: Distance, table: [List<u8>]) -> C
   }
 
   codebook_for(code)
+}
+
+// The table has a codeword, and keeps both of a code's rules.
+pub spec fn is_code(table: [List<u8>], tones: Int, distance: Int) -> Bool {
+  not table.is_empty()
+    and (every word in table { uses_each_tone_once(word, tones) })
+    and every later in 0..table.size {
+      every earlier in 0..later { slots_apart(table[earlier], table[later]) >= distance }
+    }
 }
 
 fn codebook_for(take code: Codewords) -> Codebook {

@@ -28,6 +28,16 @@ test "a table that breaks a rule is refused" {
     == "codewords 0 and 2 differ in fewer slots than the distance"
 }
 
+test "a table's codewords are used as they're given, at the distance that's asked for" {
+  table: List<List<u8>> = [[2, 3, 4, 5, 0, 1], [0, 1, 2, 3, 4, 5], [5, 0, 1, 2, 3, 4]]
+  distance = each(1..=6)
+  book = Codebook.of(6, distance, table)
+  expect (book.tones(), book.distance(), book.commands()) == (6, distance, 3)
+  for command, word in table { expect book.codeword(command) == word }
+  expect Codebook.of(6, 6, table + [[1, 4, 3, 0, 5, 4]]) fails :not_an_ordering(3)
+  expect Codebook.of(6, 6, table + [[1, 4, 3, 0, 2, 5]]) fails :too_close(1, 3)
+}
+
 test "a command is sent as one tone in each slot" {
   expect rotations_of_four().encode(1) == drawn(["...#", "#...", ".#..", "..#."])
 }

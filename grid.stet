@@ -1,5 +1,7 @@
 // The grid of tones heard over time, and the jamming that shows in it.
 
+part proofs/grid
+
 // A slot's tones are the bits of one u64.
 pub const max_tones = 64
 
@@ -32,8 +34,12 @@ fn numbered(noun: Str, mask: u64) -> Text {
 }
 
 // One frame, with a row for each tone and a column for each slot. Bit t of columns[s] says that
-// tone t was heard in slot s. The bits and columns outside the frame are all 0.
+// tone t was heard in slot s.
 pub type Grid { pub readonly tones: ToneCount, columns: [u64; max_tones] }
+  // The bits and columns outside the frame are all 0.
+  claim every slot in 0..max_tones {
+    @columns[slot] <= if slot < @tones { low_bits(@tones) } else { 0 }
+  }
 
 pub type GridError = bad_slot_count(Int) | unknown_tone(Int)
 
@@ -57,6 +63,10 @@ pub fn Grid.silent(tones: ToneCount) -> Grid {
 
 // Takes a detector's output, which is a word for each slot, with bit t set if it heard tone t.
 pub fn Grid.of_slots(slots: [u64]) -> Grid fails GridError {
+  claim succeeds
+    == (2 <= slots.size <= max_tones and every heard in slots { heard < 1 << slots.size })
+  claim if succeeds { result.tones == slots.size and result.slots() == slots }
+
   tones = ToneCount.of(slots.size) else fail :bad_slot_count(slots.size)
   var grid = Grid.silent(tones)
   for slot, heard in slots {
@@ -68,7 +78,14 @@ pub fn Grid.of_slots(slots: [u64]) -> Grid fails GridError {
 }
 
 // Returns a word for each slot, as `of_slots` takes them.
-pub fn Grid.slots(self) -> [u64] { @columns[..@tones] }
+pub fn Grid.slots(self) -> [u64] {
+  claim result.size == @tones and every heard in result { heard <= low_bits(@tones) }
+  claim every tone in 0..@tones {
+    every slot in 0..@tones { has_bit(result[slot], tone) == @has(tone, slot) }
+  }
+
+  @columns[..@tones]
+}
 
 pub fn Grid.has(self, tone: Int, slot: Int) -> Bool {
   require 0 <= tone < @tones, 0 <= slot < @tones
@@ -110,18 +127,66 @@ pub fn Grid.jam(edit self, jamming: Jamming) {
 
 // Finds the full rows and columns.
 pub fn Grid.jamming(self) -> Jamming {
+  claim every tone in 0..max_tones { has_bit(result.tones, tone) == @shows_whine(tone) }
+  claim every slot in 0..max_tones { has_bit(result.slots, slot) == @shows_click(slot) }
+
   all = low_bits(@tones)
   var tones = all, slots: u64 = 0
   for slot in 0..@tones {
+    invariant every tone in 0..max_tones {
+      has_bit(tones, tone) == (tone < @tones and every done in 0..slot { @has(tone, done) })
+    }
+
+    invariant every done in 0..max_tones {
+      has_bit(slots, done) == (done < slot and @is_full_column(done))
+    }
+
+    proof full_word(@columns[slot], @tones)
     tones &= @columns[slot]
     slots |= u64(@columns[slot] == all) << slot
   }
+
+  proof lone_tone(self, tones, slots)
+  proof lone_slot(self, tones, slots)
 
   // When one slot is left, the tone that was sent in it fills its own row, and isn't a whine. The
   // same goes for the slot of the one tone that's left.
   if (slots ^ all).is_power_of_two() and tones.is_power_of_two() { return Jamming { slots } }
   if (tones ^ all).is_power_of_two() and slots.is_power_of_two() { return Jamming { tones } }
   Jamming { tones, slots }
+}
+
+// A full row is a whine, unless it's just the one tone that was heard in the only clear slot.
+pub spec fn Grid.shows_whine(self, tone: Int) -> Bool {
+  @is_full_row(tone) and not any slot in 0..@tones { @is_alone_in_column(tone, slot) }
+}
+
+// The same goes for a full column. With two tones a grid can be read either way, and it's a click.
+pub spec fn Grid.shows_click(self, slot: Int) -> Bool {
+  @is_full_column(slot)
+    and (@tones == 2 or not any tone in 0..@tones { @is_alone_in_row(tone, slot) })
+}
+
+pub spec fn Grid.is_full_row(self, tone: Int) -> Bool {
+  0 <= tone < @tones and every slot in 0..@tones { @has(tone, slot) }
+}
+
+pub spec fn Grid.is_full_column(self, slot: Int) -> Bool {
+  0 <= slot < @tones and every tone in 0..@tones { @has(tone, slot) }
+}
+
+// This is the only tone in its slot, and all the other slots are full.
+pub spec fn Grid.is_alone_in_column(self, tone: Int, slot: Int) -> Bool {
+  every row in 0..@tones {
+    every column in 0..@tones { @has(row, column) == (column != slot or row == tone) }
+  }
+}
+
+// This is the only slot with its tone, and all the other tones fill their rows.
+pub spec fn Grid.is_alone_in_row(self, tone: Int, slot: Int) -> Bool {
+  every row in 0..@tones {
+    every column in 0..@tones { @has(row, column) == (row != tone or column == slot) }
+  }
 }
 
 // Draws a line for each tone, from tone 0 down, with # where it was heard.

@@ -1,6 +1,7 @@
 // Finds the winner without scoring every codeword, when the damage is less than the distance. An
 // index guesses the command from the slots that are still clean, and that one's score settles it.
 import ./codewords { Codewords }
+import ./fit { count_faults, faults_are_ones, faults_in_slot, fits_best, near_enough_is_best }
 import ./grid { Grid, Jamming, ToneCount, has_bit, low_bits }
 import ./scoring { Best }
 
@@ -25,6 +26,10 @@ pub fn Shortcut.new(code: Codewords) -> Shortcut {
 // Returns what scoring every codeword would, or none if it can't tell.
 pub simd fn Shortcut.best(self, code: Codewords, grid: Grid, jamming: Jamming) -> Best? {
   require grid.tones == @tones, code.tones == @tones
+  claim if result is some(best) {
+    fits_best(code.words, best.command, grid, jamming)
+      and best.faults == count_faults(code.words[best.command], grid, jamming)
+  }
 
   // Two codewords differ in at least twice this many clear cells. So one with fewer faults than
   // this is nearer to the grid than any other.
@@ -48,11 +53,17 @@ pub simd fn Shortcut.best(self, code: Codewords, grid: Grid, jamming: Jamming) -
   word = code.words[command]
   var faults = 0
   for slot, heard in slots {
+    invariant faults == range_list(0, slot).sum(done => faults_in_slot(word, grid, jamming, done))
+
+    proof faults_are_ones(word, grid, jamming, slot)
     clear = if has_bit(jamming.slots, slot) { 0 } else { clear_tones }
     faults += ((heard ^ (u64(1) << word[slot])) & clear).count_ones()
   }
 
-  if faults < margin { Best { command, faults } } else { none }
+  if faults >= margin { return none }
+  proof unfold count_faults(word, grid, jamming)
+  proof near_enough_is_best(code, command, grid, jamming)
+  Best { command, faults }
 }
 
 // Finds the command that has the clear tone which was heard in each of the first clean slots.

@@ -1,0 +1,194 @@
+// How faults are counted a word at a time, and how far apart the distance keeps two scores.
+part of fit
+
+pub proof fn ones_are_bits(mask: u64, end: Int) {
+  require 0 <= end <= 64, every bit in end..64 { not has_bit(mask, bit) }
+  claim mask.count_ones() == range_list(0, end).count(bit => 0 <= bit < 64 and has_bit(mask, bit))
+
+  if end > 0 {
+    rest = without(mask, end - 1)
+    clearing_a_bit(mask, end - 1)
+    ones_are_bits(rest, end - 1)
+    count_same(
+      range_list(0, end - 1),
+      bit => 0 <= bit < 64 and has_bit(mask, bit),
+      bit => 0 <= bit < 64 and has_bit(rest, bit),
+    )
+  } else {
+    prove mask == 0 by bits
+  }
+}
+
+spec fn without(mask: u64, at: Int) -> u64 { mask & ~(u64(1) <<% at) }
+
+proof fn clearing_a_bit(mask: u64, at: Int) {
+  require 0 <= at < 64
+  claim without(mask, at).count_ones() == mask.count_ones() - Int(has_bit(mask, at)) by bits
+  claim not has_bit(without(mask, at), at) by bits
+  claim every bit in 0..64 {
+    bit == at or has_bit(without(mask, at), bit) == has_bit(mask, bit)
+  } by bits
+}
+
+// Has a bit for each of the slot's cells that isn't jammed.
+pub spec fn clear_cells(tones: ToneCount, jamming: Jamming, slot: Int) -> u64 {
+  require 0 <= slot < max_tones
+  claim result <= low_bits(tones)
+
+  if has_bit(jamming.slots, slot) { 0 } else { low_bits(tones) & ~jamming.tones }
+}
+
+pub proof fn faults_are_ones(word: [u8], heard: Grid, jamming: Jamming, slot: Int) {
+  require word.size == heard.tones, 0 <= slot < heard.tones, word[slot] < heard.tones
+
+  spec wrong =
+    (heard.slots()[slot] ^ (u64(1) <<% word[slot])) & clear_cells(heard.tones, jamming, slot)
+
+  claim faults_in_slot(word, heard, jamming, slot) == wrong.count_ones()
+
+  wrong_cells(heard.slots()[slot], word[slot], heard.tones, jamming, slot)
+  ones_are_bits(wrong, heard.tones)
+  count_same(
+    range_list(0, heard.tones),
+    tone => is_fault(word, heard, jamming, tone, slot),
+    bit => 0 <= bit < 64 and has_bit(wrong, bit),
+  )
+  unfold faults_in_slot(word, heard, jamming, slot)
+}
+
+proof fn wrong_cells(column: u64, sent: Int, tones: ToneCount, jamming: Jamming, slot: Int) {
+  require 0 <= sent < tones, 0 <= slot < tones
+  claim every tone in 0..64 {
+    has_bit((column ^ (u64(1) <<% sent)) & clear_cells(tones, jamming, slot), tone)
+      == (tone < tones
+        and not has_bit(jamming.tones, tone)
+        and not has_bit(jamming.slots, slot)
+        and has_bit(column, tone) != (tone == sent))
+  } by bits
+}
+
+// Each slot where two codewords differ has two cells, and each of those is a fault for one of them.
+// A jammed line hides at most one such cell of each codeword.
+pub proof fn scores_keep_apart(a: [u8], b: [u8], heard: Grid, jamming: Jamming) {
+  require uses_each_tone_once(a, heard.tones), uses_each_tone_once(b, heard.tones)
+  claim count_faults(a, heard, jamming) + count_faults(b, heard, jamming)
+    >= 2 * (slots_apart(a, b) - jamming.count())
+
+  no_tone_repeats(a, heard.tones)
+  no_tone_repeats(b, heard.tones)
+  each_jam_hides_one_slot(a, b, heard.tones, jamming)
+  each_jam_hides_one_slot(b, a, heard.tones, jamming)
+  count_same(range_list(0, heard.tones), slot => a[slot] != b[slot], slot => b[slot] != a[slot])
+  differences_are_faults(a, b, heard, jamming, heard.tones)
+  unfold count_faults(a, heard, jamming)
+  unfold count_faults(b, heard, jamming)
+}
+
+// The codewords differ in this slot, and the first one's cell isn't jammed.
+spec fn stands_out(word: [u8], other: [u8], jamming: Jamming, slot: Int) -> Bool {
+  0 <= slot < min(word.size, other.size)
+    and word[slot] != other[slot]
+    and not is_jammed(jamming, word[slot], slot)
+}
+
+proof fn differences_are_faults(a: [u8], b: [u8], heard: Grid, jamming: Jamming, end: Int) {
+  require a.size == heard.tones, b.size == heard.tones, 0 <= end <= heard.tones
+  require every tone in a { tone < heard.tones }, every tone in b { tone < heard.tones }
+
+  spec slots = range_list(0, end)
+
+  claim slots.sum(slot => faults_in_slot(a, heard, jamming, slot))
+      + slots.sum(slot => faults_in_slot(b, heard, jamming, slot))
+    >= slots.count(slot => stands_out(a, b, jamming, slot))
+      + slots.count(slot => stands_out(b, a, jamming, slot))
+
+  if end > 0 {
+    last = end - 1
+    differences_are_faults(a, b, heard, jamming, last)
+    if a[last] != b[last] {
+      two_cells(a, heard, jamming, last, a[last], b[last], heard.tones)
+      two_cells(b, heard, jamming, last, a[last], b[last], heard.tones)
+      unfold faults_in_slot(a, heard, jamming, last)
+      unfold faults_in_slot(b, heard, jamming, last)
+    }
+  }
+}
+
+proof fn two_cells(
+  word: [u8],
+  heard: Grid,
+  jamming: Jamming,
+  slot: Int,
+  one: Int,
+  other: Int,
+  end: Int,
+) {
+  require one >= 0, other >= 0, one != other, end >= 0
+  claim range_list(0, end).count(tone => is_fault(word, heard, jamming, tone, slot))
+    >= Int(one < end and is_fault(word, heard, jamming, one, slot))
+      + Int(other < end and is_fault(word, heard, jamming, other, slot))
+
+  if end > 0 { two_cells(word, heard, jamming, slot, one, other, end - 1) }
+}
+
+proof fn no_tone_repeats(word: [u8], tones: Int) {
+  require uses_each_tone_once(word, tones)
+  claim every later in 0..word.size {
+    every earlier in 0..later { word[earlier] != word[later] }
+  } by {
+    repeat_counts_twice(word, earlier, later, word[later])
+  }
+}
+
+proof fn repeat_counts_twice(word: [u8], earlier: Int, later: Int, tone: Int) {
+  require 0 <= earlier < later < word.size
+  claim if word[earlier] == tone and word[later] == tone { word.count(used => used == tone) >= 2 }
+}
+
+proof fn each_jam_hides_one_slot(word: [u8], other: [u8], end: Int, jamming: Jamming) {
+  require 0 <= end <= word.size, word.size == other.size, word.size <= 64
+  require every tone in word { tone < 64 }
+  require every later in 0..word.size {
+    every earlier in 0..later { word[earlier] != word[later] }
+  }
+
+  claim range_list(0, end).count(slot => word[slot] != other[slot])
+    <= range_list(0, end).count(slot => stands_out(word, other, jamming, slot)) + jamming.count()
+
+  if end > 0 {
+    last = end - 1
+    rest = Jamming {
+      tones: without(jamming.tones, word[last]),
+      slots: without(jamming.slots, last),
+    }
+
+    clearing_a_bit(jamming.tones, word[last])
+    clearing_a_bit(jamming.slots, last)
+    each_jam_hides_one_slot(word, other, last, rest)
+    count_same(
+      range_list(0, last),
+      slot => stands_out(word, other, jamming, slot),
+      slot => stands_out(word, other, rest, slot),
+    )
+  }
+}
+
+// A codeword with fewer faults than the distance that the jamming leaves is the nearest.
+pub proof fn near_enough_is_best(code: Codewords, command: Int, heard: Grid, jamming: Jamming) {
+  require heard.tones == code.tones, 0 <= command < code.words.size
+  require count_faults(code.words[command], heard, jamming) + jamming.count() < code.distance
+  claim fits_best(code.words, command, heard, jamming)
+
+  prove every other in 0..code.words.size {
+    other == command
+      or count_faults(code.words[command], heard, jamming)
+        < count_faults(code.words[other], heard, jamming)
+  } by {
+    scores_keep_apart(
+      code.words[min(command, other)],
+      code.words[max(command, other)],
+      heard,
+      jamming,
+    )
+  }
+}

@@ -39,6 +39,24 @@ pub spec fn count_faults(word: [u8], heard: Grid, jamming: Jamming) -> Int {
   range_list(0, heard.tones).sum(slot => faults_in_slot(word, heard, jamming, slot))
 }
 
+// Counts the codeword's tones that weren't heard.
+pub spec fn count_missing(word: [u8], heard: Grid) -> Int {
+  range_list(0, word.size).count(slot => not is_heard(heard, word[slot], slot))
+}
+
+pub spec fn is_stray(word: [u8], heard: Grid, jamming: Jamming, tone: Int, slot: Int) -> Bool {
+  is_heard(heard, tone, slot)
+    and not is_sent(word, tone, slot)
+    and not is_jammed(jamming, tone, slot)
+}
+
+pub spec fn count_stray(word: [u8], heard: Grid, jamming: Jamming) -> Int {
+  claim result >= 0
+
+  lines = range_list(0, heard.tones)
+  lines.sum(slot => lines.count(tone => is_stray(word, heard, jamming, tone, slot)))
+}
+
 // This command's codeword has fewer faults than any other.
 pub spec fn fits_best(words: [List<u8>], command: Int, heard: Grid, jamming: Jamming) -> Bool {
   0 <= command < words.size and every other in 0..words.size {

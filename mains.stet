@@ -4,6 +4,7 @@
 pub module
 
 import ./codewords { Codewords, slots_apart, uses_each_tone_once }
+import ./fit { count_faults, count_missing, count_stray, faults_are_missing_or_stray }
 import ./grid
 import ./scoring { Scorer }
 import ./search
@@ -25,6 +26,7 @@ pub type Chance = wire.Chance
 
 // A codeword for each command. Commands are numbered from 0.
 pub type Codebook { code: Codewords, scorer: Scorer, shortcut: Shortcut }
+  claim identical(@scorer.code, @code)
 
 pub type CommandCount = Int where 1 <= it <= 1 << 56
 
@@ -194,18 +196,51 @@ pub type Decoded = exact(Reception) | nearest(Reception) | undecodable(Jamming)
 
 pub fn Codebook.decode(self, heard: Grid) -> Decoded {
   require heard.tones == @tones()
+  claim match result {
+    :exact(got) => @is_reception(got, heard) and @faults(got.command, heard) == 0
+    :nearest(got) => @is_reception(got, heard) and @faults(got.command, heard) > 0
+    :undecodable(shown) => shown == heard.jamming()
+      and every command in 0..@commands() { not @fits_best(command, heard) }
+  }
 
   jamming = heard.jamming()
   found = @shortcut.best(@code, heard, jamming) else @scorer.best(heard, jamming)
   best = found else return :undecodable(jamming)
   command = best.command
+  proof faults_are_missing_or_stray(@codeword(command), heard)
   if best.faults == 0 {
     return :exact(Reception { command, interference: Interference { jamming } })
   }
 
   // Jammed cells are all heard, so none of them is counted here.
   var missing = 0
-  for slot, tone in @codeword(command) { missing += Int(not heard.has(tone, slot)) }
+  for slot, tone in @codeword(command) {
+    invariant missing == count_missing(@codeword(command)[..slot], heard)
+
+    missing += Int(not heard.has(tone, slot))
+  }
+
   interference = Interference { jamming, missing, stray: best.faults - missing }
   :nearest(Reception { command, interference })
+}
+
+// Counts the cells, outside the jamming that the grid shows, where it differs from the codeword.
+pub spec fn Codebook.faults(self, command: Int, heard: Grid) -> Int {
+  require 0 <= command < @commands()
+
+  count_faults(@codeword(command), heard, heard.jamming())
+}
+
+pub spec fn Codebook.fits_best(self, command: Int, heard: Grid) -> Bool {
+  0 <= command < @commands() and every other in 0..@commands() {
+    other == command or @faults(command, heard) < @faults(other, heard)
+  }
+}
+
+// The command fits better than any other, and the interference is how the grid differs from it.
+pub spec fn Codebook.is_reception(self, got: Reception, heard: Grid) -> Bool {
+  @fits_best(got.command, heard)
+    and got.interference.jamming == heard.jamming()
+    and got.interference.missing == count_missing(@codeword(got.command), heard)
+    and got.interference.stray == count_stray(@codeword(got.command), heard, heard.jamming())
 }

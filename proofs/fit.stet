@@ -192,3 +192,48 @@ pub proof fn near_enough_is_best(code: Codewords, command: Int, heard: Grid, jam
     )
   }
 }
+
+// The jamming that a grid shows is only ever in lines that are full.
+pub proof fn jammed_cells_are_heard(heard: Grid) {
+  claim every tone in 0..heard.tones {
+    every slot in 0..heard.tones {
+      if is_jammed(heard.jamming(), tone, slot) { heard.has(tone, slot) }
+    }
+  }
+}
+
+pub proof fn faults_are_missing_or_stray(word: [u8], heard: Grid) {
+  require word.size == heard.tones, every tone in word { tone < heard.tones }
+  claim count_faults(word, heard, heard.jamming())
+    == count_missing(word, heard) + count_stray(word, heard, heard.jamming())
+
+  jammed_cells_are_heard(heard)
+  faults_split(word, heard, heard.jamming(), heard.tones)
+  unfold count_faults(word, heard, heard.jamming())
+}
+
+proof fn faults_split(word: [u8], heard: Grid, jamming: Jamming, end: Int) {
+  require word.size == heard.tones, 0 <= end <= word.size
+  require every slot, tone in word {
+    tone < heard.tones and (is_heard(heard, tone, slot) or not is_jammed(jamming, tone, slot))
+  }
+
+  spec slots = range_list(0, end)
+  spec tones = range_list(0, heard.tones)
+
+  claim slots.sum(slot => faults_in_slot(word, heard, jamming, slot))
+    == slots.count(slot => not is_heard(heard, word[slot], slot))
+      + slots.sum(slot => tones.count(tone => is_stray(word, heard, jamming, tone, slot)))
+
+  if end > 0 {
+    last = end - 1
+    faults_split(word, heard, jamming, last)
+    count_differs_at(
+      tones,
+      word[last],
+      tone => is_fault(word, heard, jamming, tone, last),
+      tone => is_stray(word, heard, jamming, tone, last),
+    )
+    unfold faults_in_slot(word, heard, jamming, last)
+  }
+}

@@ -19,9 +19,9 @@ pub proof fn ones_are_bits(mask: u64, end: Int) {
   }
 }
 
-spec fn without(mask: u64, at: Int) -> u64 { mask & ~(u64(1) <<% at) }
+pub spec fn without(mask: u64, at: Int) -> u64 { mask & ~(u64(1) <<% at) }
 
-proof fn clearing_a_bit(mask: u64, at: Int) {
+pub proof fn clearing_a_bit(mask: u64, at: Int) {
   require 0 <= at < 64
   claim without(mask, at).count_ones() == mask.count_ones() - Int(has_bit(mask, at)) by bits
   claim not has_bit(without(mask, at), at) by bits
@@ -131,7 +131,7 @@ proof fn two_cells(
   if end > 0 { two_cells(word, heard, jamming, slot, one, other, end - 1) }
 }
 
-proof fn no_tone_repeats(word: [u8], tones: Int) {
+pub proof fn no_tone_repeats(word: [u8], tones: Int) {
   require uses_each_tone_once(word, tones)
   claim every later in 0..word.size {
     every earlier in 0..later { word[earlier] != word[later] }
@@ -236,4 +236,61 @@ proof fn faults_split(word: [u8], heard: Grid, jamming: Jamming, end: Int) {
     )
     unfold faults_in_slot(word, heard, jamming, last)
   }
+}
+
+pub proof fn no_faults(word: [u8], heard: Grid, jamming: Jamming) {
+  claim (count_faults(word, heard, jamming) == 0) == every slot in 0..heard.tones {
+    every tone in 0..heard.tones { not is_fault(word, heard, jamming, tone, slot) }
+  }
+
+  prove every slot in 0..heard.tones {
+    (faults_in_slot(word, heard, jamming, slot) == 0)
+      == every tone in 0..heard.tones { not is_fault(word, heard, jamming, tone, slot) }
+  } by {
+    no_faults_in_slot(word, heard, jamming, slot, heard.tones)
+    unfold faults_in_slot(word, heard, jamming, slot)
+  }
+
+  no_faults_in_slots(word, heard, jamming, heard.tones)
+  unfold count_faults(word, heard, jamming)
+}
+
+proof fn no_faults_in_slot(word: [u8], heard: Grid, jamming: Jamming, slot: Int, end: Int) {
+  require end >= 0
+  claim (range_list(0, end).count(tone => is_fault(word, heard, jamming, tone, slot)) == 0)
+    == every tone in 0..end { not is_fault(word, heard, jamming, tone, slot) }
+
+  if end > 0 { no_faults_in_slot(word, heard, jamming, slot, end - 1) }
+}
+
+proof fn no_faults_in_slots(word: [u8], heard: Grid, jamming: Jamming, end: Int) {
+  require end >= 0
+
+  spec total = range_list(0, end).sum(slot => faults_in_slot(word, heard, jamming, slot))
+
+  claim total >= 0,
+    (total == 0) == every slot in 0..end { faults_in_slot(word, heard, jamming, slot) == 0 }
+
+  if end > 0 { no_faults_in_slots(word, heard, jamming, end - 1) }
+}
+
+// If jamming covers a codeword wherever it differs from another, it has a line for each such slot.
+pub proof fn wholly_jammed_is_near(word: [u8], other: [u8], tones: ToneCount, jamming: Jamming) {
+  require uses_each_tone_once(word, tones), other.size == tones
+  require every slot in 0..tones {
+    word[slot] == other[slot] or is_jammed(jamming, word[slot], slot)
+  }
+
+  claim slots_apart(word, other) <= jamming.count()
+
+  no_tone_repeats(word, tones)
+  each_jam_hides_one_slot(word, other, tones, jamming)
+  count_range(range_list(0, tones), slot => stands_out(word, other, jamming, slot))
+}
+
+pub spec fn slot_of(word: [u8], tone: Int, tones: Int) -> Int {
+  require uses_each_tone_once(word, tones), 0 <= tone < tones
+  claim 0 <= result < tones and word[result] == tone
+
+  word.find_where(used => used == tone) else 0
 }

@@ -26,7 +26,7 @@ pub type Chance = wire.Chance
 
 // A codeword for each command. Commands are numbered from 0.
 pub type Codebook { code: Codewords, scorer: Scorer, shortcut: Shortcut }
-  claim identical(@scorer.code, @code)
+  claim identical(@scorer.code, @code) and identical(@shortcut.code, @code)
 
 pub type CommandCount = Int where 1 <= it <= 1 << 56
 
@@ -196,6 +196,8 @@ pub type Decoded = exact(Reception) | nearest(Reception) | undecodable(Jamming)
 
 pub fn Codebook.decode(self, heard: Grid) -> Decoded {
   require heard.tones == @tones()
+  claim never panics
+  claim terminates
   claim match result {
     :exact(got) => @is_reception(got, heard) and @faults(got.command, heard) == 0
     :nearest(got) => @is_reception(got, heard) and @faults(got.command, heard) > 0

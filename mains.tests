@@ -165,3 +165,12 @@ test "README.md's counts that come from the search" {
   expect capacity(12, 11) == 21
   expect capacity(16, 13) == 243
 }
+
+test "a lone command is the answer for every grid, even at a distance over the tones" {
+  book = Codebook.new(3, each(1, 3, 4, 5, 64), 1)
+  for cells in 0..512 {
+    heard = Grid.of_slots([u64(cells & 7), u64((cells >> 3) & 7), u64(cells >> 6)])
+    expect book.decode(heard) == plain_decode(book, heard)
+    expect book.decode(heard) is not :undecodable(_)
+  }
+}

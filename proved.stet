@@ -61,3 +61,34 @@ spec fn reported(decoded: Decoded) -> Jamming {
     :undecodable(jamming) => jamming
   }
 }
+
+// Rule 4: if two commands fit equally well and none fits better, I get neither.
+pub proof fn a_tie_is_undecodable(book: Codebook, heard: Grid, one: Size, other: Size) {
+  require heard.tones == book.tones(), one < book.commands(), other < book.commands(), one != other
+  require book.faults(one, heard) == book.faults(other, heard)
+  require every command in 0..book.commands() {
+    book.faults(command, heard) >= book.faults(one, heard)
+  }
+
+  claim book.decode(heard) is :undecodable(_)
+}
+
+// Rule 6, for any grid. I'm never told of jamming in a cell that was silent, and an exact match
+// accounts for every cell, so noise can't pass for one unless it has all of a codeword.
+pub proof fn a_report_is_true(book: Codebook, heard: Grid, tone: Size, slot: Size) {
+  require heard.tones == book.tones(), tone < heard.tones, slot < heard.tones
+
+  spec decoded = book.decode(heard)
+
+  claim if is_jammed(reported(decoded), tone, slot) { heard.has(tone, slot) }
+  claim if decoded is :exact(got) {
+    heard.has(tone, slot)
+      == (book.codeword(got.command)[slot] == tone
+        or is_jammed(got.interference.jamming, tone, slot))
+  }
+
+  jammed_cells_are_heard(heard)
+  if decoded is :exact(got) {
+    no_faults(book.codeword(got.command), heard, heard.jamming())
+  }
+}

@@ -229,14 +229,21 @@ inline fn pack<room>(
   columns: ProofOnly<List<u64>>,
   column: fn(Int) -> u64,
 ) -> [u64; room] {
-  proved require columns.size == tones, every slot in 0..tones { column(slot) == columns[slot] }
-  proved require width_for(tones) <= room
-  claim every at in 0..room { result[at] == packed_word(columns, tones, at, tones) }
+  spec gives_columns = every slot in 0..tones {
+    column(slot) returns _ and column(slot) == columns[slot]
+  }
+
+  proved require columns.size == tones, width_for(tones) <= room
+  claim if gives_columns {
+    every at in 0..room { result[at] == packed_word(columns, tones, at, tones) }
+  }
 
   var cells = [u64(0); room], at = 0, shift = 0
   for slot in 0..tones {
     invariant at == home(tones, slot - 1) and shift == filled(tones, slot)
-    invariant every word in 0..room { cells[word] == packed_word(columns, tones, word, slot) }
+    invariant if gives_columns {
+      every word in 0..room { cells[word] == packed_word(columns, tones, word, slot) }
+    }
 
     proof slot_is_inside(tones, slot)
     if shift + tones > 64 { (at, shift) = (at + 1, 0) }

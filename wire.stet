@@ -1,6 +1,6 @@
 // A home's power wiring, simulated a slot at a time.
 import random
-import ./grid { Grid, Jamming, max_tones }
+import ./grid { Grid, Jamming, ToneCount, has_bit, max_tones }
 
 pub type Tone = Int where 0 <= it < max_tones
 pub type Period = Int where it >= 1
@@ -29,15 +29,58 @@ pub fn Wire.new(take noise: Noise, seed: Int = 0) -> Wire { Wire { noise, rng: r
 
 // Returns what a receiver hears when this frame is sent next.
 pub fn Wire.carry(edit self, sent: Grid) -> Grid {
+  spec start = old @slots_passed
+
+  claim result.tones == sent.tones
+  claim @slots_passed == start + sent.tones and identical(@noise, old @noise)
+
+  // A drowned cell is always heard, and without hiss no other cell changes.
+  claim every tone in 0..sent.tones {
+    every slot in 0..sent.tones {
+      if @noise.drowns(tone, start + slot) {
+        result.has(tone, slot)
+      } else if @noise.missing_chance == 0.0 and @noise.stray_chance == 0.0 {
+        result.has(tone, slot) == sent.has(tone, slot)
+      } else {
+        true
+      }
+    }
+  }
+
   var heard = sent
   if @noise.missing_chance > 0.0 or @noise.stray_chance > 0.0 { @add_hiss(edit heard) }
 
   var jamming = Jamming {}
-  for charger in @noise.chargers { jamming.tones |= u64(1) << charger.tone }
-  for dimmer in @noise.dimmers { jamming.slots |= dimmer.clicks(@slots_passed, sent.tones) }
+  for done, charger in @noise.chargers {
+    invariant every tone in 0..max_tones {
+      has_bit(jamming.tones, tone) == any each in @noise.chargers[..done] { each.tone == tone }
+    }
+
+    jamming.tones |= u64(1) << charger.tone
+  }
+
+  for done, dimmer in @noise.dimmers {
+    invariant every slot in 0..sent.tones {
+      has_bit(jamming.slots, slot)
+        == any each in @noise.dimmers[..done] { each.clicks_at(start + slot) }
+    }
+
+    jamming.slots |= dimmer.clicks(@slots_passed, sent.tones)
+  }
+
   heard.jam(jamming)
   @slots_passed += sent.tones
   heard
+}
+
+// Time is counted in slots, from the start of the wire's first frame.
+spec fn Noise.drowns(self, tone: Int, time: Int) -> Bool {
+  (any charger in @chargers { charger.tone == tone })
+    or any dimmer in @dimmers { dimmer.clicks_at(time) }
+}
+
+spec fn Dimmer.clicks_at(self, time: Int) -> Bool {
+  time >= @delay and (time - @delay) % @period == 0
 }
 
 fn Wire.add_hiss(edit self, edit frame: Grid) {
@@ -51,7 +94,9 @@ fn Wire.add_hiss(edit self, edit frame: Grid) {
 }
 
 // Returns a bit for each click in the `count` slots from `start` on.
-fn Dimmer.clicks(self, start: Int, count: Int) -> u64 {
+fn Dimmer.clicks(self, start: Int, count: ToneCount) -> u64 {
+  claim every slot in 0..count { has_bit(result, slot) == @clicks_at(start + slot) }
+
   var mask: u64 = 0
   for slot in 0..count {
     elapsed = start + slot - @delay

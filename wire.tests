@@ -44,3 +44,15 @@ test "tones stray at the given rate, and the same way for the same seed" {
   // A quarter of 12,000 cells, give or take four standard deviations.
   expect 2810 < stray < 3190
 }
+
+test "tones go missing at the given rate, and none strays for it" {
+  var wire = Wire.new(Noise { missing_chance: 0.25 }, 7), missing = 0
+  for _ in 0..3000 {
+    heard = wire.carry(diagonal())
+    for slot, cells in heard.slots() { expect cells == 0 or cells == diagonal().slots()[slot] }
+    missing += 4 - cells_heard(heard)
+  }
+
+  // A quarter of 12,000 tones, give or take four standard deviations.
+  expect 2810 < missing < 3190
+}

@@ -134,6 +134,22 @@ test "adding commands leaves the earlier codewords alone" {
     == table_of(Codebook.new(tones, distance, 40))
 }
 
+test "adding commands leaves the earlier codewords alone, at every size" {
+  (tones, spare) = (each(3..=64), each(0, 1, 2))
+  distance = tones - spare
+  table = table_of(Codebook.new(tones, distance, tones))
+  for commands in [1, 2, table.size - 1] {
+    expect table_of(Codebook.new(tones, distance, commands)) == table[..commands]
+  }
+}
+
+// The most is tones! / (distance - 1)!, and these are the sizes where that stops fitting in an Int.
+test "a count is only called impossible above the bound" {
+  expect Codebook.new(18, 2, 1 << 56) fails :impossible(6_402_373_705_728_000)
+  expect search.upper_bound(20, 2) == 2_432_902_008_176_640_000
+  expect search.upper_bound(each(21, 64), 2) is none
+}
+
 fn last_codeword(tones: ToneCount, distance: Distance, commands: CommandCount) -> List<u8> {
   copy Codebook.new(tones, distance, commands).codeword(commands - 1)
 }

@@ -45,7 +45,6 @@ pub fn send_through(book: Codebook, command: Size, jamming: Jamming) -> Decoded 
 
   var heard = book.encode(command)
   heard.jam(jamming)
-  proof codewords_keep_both_rules(book, command, command)
   proof sent_has_no_faults(book.codeword(command), heard, jamming)
   proof if jamming.count() < book.distance() { sent_fits_best(book, command, heard, jamming) }
   proof if 2 < book.tones() and jamming.count() < book.tones() {
@@ -87,7 +86,6 @@ pub proof fn a_report_is_true(book: Codebook, heard: Grid, tone: Size, slot: Siz
         or is_jammed(got.interference.jamming, tone, slot))
   }
 
-  jammed_cells_are_heard(heard)
   if decoded is :exact(got) {
     no_faults(book.codeword(got.command), heard, heard.jamming())
   }

@@ -33,13 +33,11 @@ pub fn Scorer.new(code: Codewords) -> Scorer {
   commands = code.words.size
   width = code.tones.ceil_div(64 / code.tones)
   var packed = List.filled(commands.ceil_div(lanes) * width, [u64(0); lanes])
-  proof width_holds_every_slot(code.tones)
   for command, word in code.words {
     invariant has_packed(packed, code, width, command)
 
     cells = pack<max_tones>(code.tones, proof_only(columns_of(word)), slot => u64(1) << word[slot])
     spec before = packed
-    proof row_is_inside(command / lanes, commands.ceil_div(lanes), width)
     for at in 0..width {
       invariant has_written(packed, before, command / lanes * width, command % lanes, cells[..at])
 
@@ -110,6 +108,7 @@ simd fn Scorer.scan<room>(self, grid: Grid, jamming: Jamming) -> Best? {
   best
 }
 
+// Counts the faults of each codeword in a block.
 inline fn count_lanes<room>(
   rows: [[u64; lanes]],
   width: Int,
@@ -121,8 +120,6 @@ inline fn count_lanes<room>(
 
   var faults = [u64(0); lanes]
   for at in 0..width {
-    invariant every k in 0..lanes { faults[k] == lane_ones(rows, k, heard[..], clear[..], at) }
-
     for k in 0..lanes {
       invariant every lane in 0..lanes {
         faults[lane] == lane_ones(rows, lane, heard[..], clear[..], at + Int(lane < k))
@@ -142,6 +139,7 @@ type Leaders {
   winner: [Int; lanes] = [0; lanes],
 }
 
+// Takes in a block's faults. The last block may have lanes that are past the last command.
 inline fn Leaders.add(
   edit self,
   scores: ProofOnly<List<Int>>,
@@ -157,17 +155,6 @@ inline fn Leaders.add(
   claim @follow(scores, block + 1)
 
   for k in 0..lanes {
-    invariant every lane in 0..lanes {
-      lane_follows(
-        scores,
-        lane,
-        block + Int(lane < k),
-        @fewest[lane],
-        @next_fewest[lane],
-        @winner[lane],
-      )
-    }
-
     command = block * lanes + k
     score = if command < commands { faults[k] } else { too_many }
     proof lane_takes_score(scores, k, block, @fewest[k], @next_fewest[k], @winner[k], score)
@@ -189,6 +176,7 @@ inline fn Leaders.best(self, scores: ProofOnly<List<Int>>) -> Best? {
     lowest = min(lowest, @fewest[k])
   }
 
+  // `first` is the lane with the lowest score, and `second` is where that score came up again.
   spec var first = 0, second = 0
   for k in 0..lanes {
     invariant ties >= 0
@@ -224,6 +212,7 @@ inline fn Leaders.best(self, scores: ProofOnly<List<Int>>) -> Best? {
   if ties == 1 { Best { command, faults: Int(lowest) } } else { none }
 }
 
+// Packs the word that `column` gives for each slot. `columns` lists those words, for the proof.
 inline fn pack<room>(
   tones: ToneCount,
   columns: ProofOnly<List<u64>>,

@@ -32,8 +32,6 @@ pub fn Shortcut.new(code: Codewords) -> Shortcut {
     invariant are_sets(users, tones * tones, stride, code.words.size)
 
     for slot, tone in word {
-      invariant are_sets(users, tones * tones, stride, code.words.size)
-
       proof adding_a_user(
         users,
         tones * tones,
@@ -70,7 +68,6 @@ pub simd fn Shortcut.best(self, code: Codewords, grid: Grid, jamming: Jamming) -
   for slot, heard in slots {
     invariant are_clean(clean_slots, slots, clear_tones)
 
-    proof set_bit_if(clean_slots, slot, (heard & clear_tones).count_ones() == 1)
     clean_slots |= u64((heard & clear_tones).count_ones() == 1) << slot
   }
 
@@ -92,7 +89,6 @@ pub simd fn Shortcut.best(self, code: Codewords, grid: Grid, jamming: Jamming) -
   }
 
   if faults >= margin { return none }
-  proof unfold count_faults(word, grid, jamming)
   proof near_enough_is_best(code, command, grid, jamming)
   Best { command, faults }
 }
@@ -123,13 +119,7 @@ inline fn Shortcut.user_of(
       at = (slot * @tones + (slots[slot] & clear_tones).trailing_zeros()) * @stride + start
       proof reading_a_set(self, slot, (slots[slot] & clear_tones).trailing_zeros(), start)
       users = @users[at..at + lanes]
-      for k in 0..lanes {
-        invariant every done in 0..k {
-          has_only_commands(left[done], start + done, @code.words.size)
-        }
-
-        left[k] &= users[k]
-      }
+      for k in 0..lanes { left[k] &= users[k] }
     }
 
     var occupied: u32 = 0

@@ -14,8 +14,6 @@ pub proof fn ones_are_bits(mask: u64, end: Int) {
       bit => 0 <= bit < 64 and has_bit(mask, bit),
       bit => 0 <= bit < 64 and has_bit(rest, bit),
     )
-  } else {
-    prove mask == 0 by bits
   }
 }
 
@@ -53,7 +51,6 @@ pub proof fn faults_are_ones(word: [u8], heard: Grid, jamming: Jamming, slot: In
     tone => is_fault(word, heard, jamming, tone, slot),
     bit => 0 <= bit < 64 and has_bit(wrong, bit),
   )
-  unfold faults_in_slot(word, heard, jamming, slot)
 }
 
 proof fn wrong_cells(column: u64, sent: Int, tones: ToneCount, jamming: Jamming, slot: Int) {
@@ -80,8 +77,6 @@ pub proof fn scores_keep_apart(a: [u8], b: [u8], heard: Grid, jamming: Jamming) 
   each_jam_hides_one_slot(b, a, heard.tones, jamming)
   count_same(range_list(0, heard.tones), slot => a[slot] != b[slot], slot => b[slot] != a[slot])
   differences_are_faults(a, b, heard, jamming, heard.tones)
-  unfold count_faults(a, heard, jamming)
-  unfold count_faults(b, heard, jamming)
 }
 
 // The codewords differ in this slot, and the first one's cell isn't jammed.
@@ -207,9 +202,7 @@ pub proof fn faults_are_missing_or_stray(word: [u8], heard: Grid) {
   claim count_faults(word, heard, heard.jamming())
     == count_missing(word, heard) + count_stray(word, heard, heard.jamming())
 
-  jammed_cells_are_heard(heard)
   faults_split(word, heard, heard.jamming(), heard.tones)
-  unfold count_faults(word, heard, heard.jamming())
 }
 
 proof fn faults_split(word: [u8], heard: Grid, jamming: Jamming, end: Int) {
@@ -246,32 +239,7 @@ pub proof fn no_faults(word: [u8], heard: Grid, jamming: Jamming) {
   prove every slot in 0..heard.tones {
     (faults_in_slot(word, heard, jamming, slot) == 0)
       == every tone in 0..heard.tones { not is_fault(word, heard, jamming, tone, slot) }
-  } by {
-    no_faults_in_slot(word, heard, jamming, slot, heard.tones)
-    unfold faults_in_slot(word, heard, jamming, slot)
   }
-
-  no_faults_in_slots(word, heard, jamming, heard.tones)
-  unfold count_faults(word, heard, jamming)
-}
-
-proof fn no_faults_in_slot(word: [u8], heard: Grid, jamming: Jamming, slot: Int, end: Int) {
-  require end >= 0
-  claim (range_list(0, end).count(tone => is_fault(word, heard, jamming, tone, slot)) == 0)
-    == every tone in 0..end { not is_fault(word, heard, jamming, tone, slot) }
-
-  if end > 0 { no_faults_in_slot(word, heard, jamming, slot, end - 1) }
-}
-
-proof fn no_faults_in_slots(word: [u8], heard: Grid, jamming: Jamming, end: Int) {
-  require end >= 0
-
-  spec total = range_list(0, end).sum(slot => faults_in_slot(word, heard, jamming, slot))
-
-  claim total >= 0,
-    (total == 0) == every slot in 0..end { faults_in_slot(word, heard, jamming, slot) == 0 }
-
-  if end > 0 { no_faults_in_slots(word, heard, jamming, end - 1) }
 }
 
 // If jamming covers a codeword wherever it differs from another, it has a line for each such slot.

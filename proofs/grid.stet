@@ -37,11 +37,7 @@ proof fn all_lines_but_one(mask: u64, tones: ToneCount) {
     if has_all_but(mask, at, tones) { rest.is_power_of_two() }
   }
 
-  prove every bit in 0..64 { has_bit(rest, bit) == (has_bit(mask, bit) != (bit < tones)) } by bits
   one_line(rest)
-  prove every at in 0..tones {
-    if has_all_but(mask, at, tones) { has_only(rest, at) }
-  }
 }
 
 spec fn are_full_lines(grid: Grid, rows: u64, columns: u64) -> Bool {
@@ -54,15 +50,7 @@ proof fn alone_in_column(grid: Grid, rows: u64, columns: u64, tone: Int, slot: I
   claim grid.is_alone_in_column(tone, slot)
     == (has_only(rows, tone) and has_all_but(columns, slot, grid.tones))
 
-  if grid.is_alone_in_column(tone, slot) {
-    prove not grid.has(Int(tone == 0), slot)
-    prove every row in 0..grid.tones { grid.is_full_row(row) == grid.has(row, slot) }
-    prove every column in 0..grid.tones { grid.is_full_column(column) == (column != slot) }
-  } else if has_only(rows, tone) and has_all_but(columns, slot, grid.tones) {
-    prove every column in 0..grid.tones { grid.is_full_column(column) == (column != slot) }
-    prove every row in 0..grid.tones { grid.is_full_row(row) == grid.has(row, slot) }
-    prove every row in 0..grid.tones { grid.is_full_row(row) == (row == tone) }
-  }
+  if grid.is_alone_in_column(tone, slot) { prove not grid.has(Int(tone == 0), slot) }
 }
 
 proof fn alone_in_row(grid: Grid, rows: u64, columns: u64, tone: Int, slot: Int) {
@@ -72,12 +60,8 @@ proof fn alone_in_row(grid: Grid, rows: u64, columns: u64, tone: Int, slot: Int)
 
   if grid.is_alone_in_row(tone, slot) {
     prove not grid.has(tone, Int(slot == 0))
-    prove every column in 0..grid.tones { grid.is_full_column(column) == grid.has(tone, column) }
-    prove every row in 0..grid.tones { grid.is_full_row(row) == (row != tone) }
   } else if has_only(columns, slot) and has_all_but(rows, tone, grid.tones) {
-    prove every row in 0..grid.tones { grid.is_full_row(row) == (row != tone) }
     prove every column in 0..grid.tones { grid.is_full_column(column) == grid.has(tone, column) }
-    prove every column in 0..grid.tones { grid.is_full_column(column) == (column == slot) }
   }
 }
 
@@ -105,10 +89,7 @@ proof fn lone_tone(grid: Grid, rows: u64, columns: u64) {
 
   one_line(rows)
   all_lines_but_one(columns, grid.tones)
-  if applies {
-    prove has_bit(rows, rows.trailing_zeros())
-    alone_in_column(grid, rows, columns, rows.trailing_zeros(), clear.trailing_zeros())
-  }
+  if applies { prove has_bit(rows, rows.trailing_zeros()) }
 }
 
 // The second applies just when a slot is alone in the only clear row.
@@ -135,8 +116,5 @@ proof fn lone_slot(grid: Grid, rows: u64, columns: u64) {
 
   one_line(columns)
   all_lines_but_one(rows, grid.tones)
-  if applies {
-    prove has_bit(columns, columns.trailing_zeros())
-    alone_in_row(grid, rows, columns, clear.trailing_zeros(), columns.trailing_zeros())
-  }
+  if applies { prove has_bit(columns, columns.trailing_zeros()) }
 }

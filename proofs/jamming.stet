@@ -30,7 +30,6 @@ proof fn whine_is_discounted(word: [u8], heard: Grid, jamming: Jamming, tone: In
   require has_bit(jamming.tones, tone)
   claim word[slot] == tone or heard.shows_whine(tone) or heard.shows_click(slot)
 
-  prove heard.is_full_row(tone)
   prove every clear in 0..heard.tones {
     if heard.is_alone_in_column(tone, clear) { word[slot] == tone or heard.shows_click(slot) }
   } by {
@@ -44,8 +43,6 @@ proof fn lone_tone_leaves_clicks(heard: Grid, tone: Int, clear: Int, slot: Int) 
   require heard.is_alone_in_column(tone, clear)
   claim heard.shows_click(slot)
 
-  prove heard.is_full_column(slot)
-
   if heard.tones > 2 {
     prove every row in 0..heard.tones { not heard.is_alone_in_row(row, slot) } by {
       prove heard.has(row, third(clear, slot))
@@ -57,8 +54,6 @@ proof fn click_is_discounted(word: [u8], heard: Grid, jamming: Jamming, tone: In
   require is_word_under(word, heard, jamming), 0 <= tone < heard.tones, 0 <= slot < heard.tones
   require has_bit(jamming.slots, slot)
   claim word[slot] == tone or heard.shows_whine(tone) or heard.shows_click(slot)
-
-  prove heard.is_full_column(slot)
 
   if heard.tones > 2 {
     prove every clear in 0..heard.tones {
@@ -75,7 +70,6 @@ proof fn lone_slot_leaves_whines(heard: Grid, clear: Int, slot: Int, tone: Int) 
   require heard.tones > 2, heard.is_alone_in_row(clear, slot)
   claim heard.shows_whine(tone)
 
-  prove heard.is_full_row(tone)
   prove every column in 0..heard.tones { not heard.is_alone_in_column(tone, column) } by {
     prove heard.has(third(clear, tone), column)
   }
@@ -95,7 +89,6 @@ proof fn sent_fits_best(book: Codebook, command: Size, heard: Grid, jamming: Jam
   claim book.fits_best(command, heard)
 
   prove every other in 0..book.commands() { other == command or book.faults(other, heard) > 0 } by {
-    codewords_keep_both_rules(book, other, command)
     rival_has_faults(book.codeword(other), book.codeword(command), heard, jamming)
   }
 }
@@ -108,9 +101,6 @@ proof fn rival_has_faults(rival: [u8], word: [u8], heard: Grid, jamming: Jamming
   if count_faults(rival, heard, heard.jamming()) == 0 {
     no_faults(rival, heard, heard.jamming())
     jammed_cells_are_heard(heard)
-    prove every slot in 0..heard.tones { heard.has(rival[slot], slot) } by {
-      prove not is_fault(rival, heard, heard.jamming(), rival[slot], slot)
-    }
 
     wholly_jammed_is_near(rival, word, heard.tones, jamming)
   }
@@ -129,10 +119,6 @@ proof fn nearly_full_mask(mask: u64, gap: Int, end: Int) {
 
 proof fn some_bit(mask: u64) {
   claim mask.count_ones() > 0 or every bit in 0..64 { not has_bit(mask, bit) }
-
-  prove every bit in 0..64 { mask.count_ones() > 0 or not has_bit(mask, bit) } by {
-    clearing_a_bit(mask, bit)
-  }
 }
 
 proof fn light_jamming_shows(word: [u8], heard: Grid, jamming: Jamming) {
@@ -161,9 +147,6 @@ proof fn row_filled_by_clicks(word: [u8], heard: Grid, jamming: Jamming, tone: I
     and every slot in 0..heard.tones { has_bit(jamming.slots, slot) == (slot != sent) }
 
   no_tone_repeats(word, heard.tones)
-  prove every slot in 0..heard.tones { slot == sent or has_bit(jamming.slots, slot) } by {
-    prove heard.has(tone, slot)
-  }
 
   nearly_full_mask(jamming.slots, sent, heard.tones)
 }
@@ -173,10 +156,6 @@ proof fn column_filled_by_whines(word: [u8], heard: Grid, jamming: Jamming, slot
   require heard.is_full_column(slot), not has_bit(jamming.slots, slot)
   claim jamming.slots.count_ones() == 0
     and every tone in 0..heard.tones { has_bit(jamming.tones, tone) == (tone != word[slot]) }
-
-  prove every tone in 0..heard.tones { tone == word[slot] or has_bit(jamming.tones, tone) } by {
-    prove heard.has(tone, slot)
-  }
 
   nearly_full_mask(jamming.tones, word[slot], heard.tones)
 }
@@ -190,12 +169,10 @@ proof fn light_whine_shows(word: [u8], heard: Grid, jamming: Jamming, tone: Int)
 
   some_bit(jamming.tones)
   if has_bit(jamming.tones, tone) {
-    prove heard.is_full_row(tone)
     prove every clear in 0..heard.tones { not heard.is_alone_in_column(tone, clear) } by {
       if heard.is_alone_in_column(tone, clear) {
         prove every slot in 0..heard.tones { slot == clear or has_bit(jamming.slots, slot) } by {
           prove heard.has(third(tone, word[slot]), slot) or slot == clear
-          prove not heard.has(third(tone, word[slot]), clear)
         }
 
         nearly_full_mask(jamming.slots, clear, heard.tones)
@@ -217,12 +194,10 @@ proof fn light_click_shows(word: [u8], heard: Grid, jamming: Jamming, slot: Int)
   some_bit(jamming.slots)
   no_tone_repeats(word, heard.tones)
   if has_bit(jamming.slots, slot) {
-    prove heard.is_full_column(slot)
     prove every clear in 0..heard.tones { not heard.is_alone_in_row(clear, slot) } by {
       if heard.is_alone_in_row(clear, slot) {
         prove every tone in 0..heard.tones { tone == clear or has_bit(jamming.tones, tone) } by {
           prove heard.has(tone, third(slot, slot_of(word, tone, heard.tones))) or tone == clear
-          prove not heard.has(clear, third(slot, slot_of(word, tone, heard.tones)))
         }
 
         nearly_full_mask(jamming.tones, clear, heard.tones)

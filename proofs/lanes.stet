@@ -72,30 +72,6 @@ proof fn packs_one_more(
   }
 
   claim has_packed(rows, code, width, command + 1)
-
-  row_is_inside(command / lanes, (code.words.size + lanes - 1) / lanes, width)
-  prove has_word(
-    rows,
-    command / lanes * width,
-    command % lanes,
-    code.words[command],
-    code.tones,
-    width,
-  )
-  prove every earlier in 0..command {
-    has_word(rows, earlier / lanes * width, earlier % lanes, code.words[earlier], code.tones, width)
-  } by {
-    row_is_inside(earlier / lanes, command / lanes, width)
-    prove earlier % lanes != command % lanes or earlier / lanes < command / lanes
-    prove has_word(
-      before,
-      earlier / lanes * width,
-      earlier % lanes,
-      code.words[earlier],
-      code.tones,
-      width,
-    )
-  }
 }
 
 // The ones that a lane has counted in its first `end` rows.
@@ -142,7 +118,6 @@ proof fn lane_has_words(
       tones,
       end - 1,
     )
-    unfold wrong_ones(rows[end - 1][lane], heard[end - 1], clear[end - 1])
   }
 }
 
@@ -175,8 +150,6 @@ proof fn lane_has_faults(
     and lane_ones(scorer.packed[start..start + scorer.width], lane, heard, clear, scorer.width)
       == count_faults(word, grid, jamming)
 
-  prove (block * lanes + lane) / lanes == block and (block * lanes + lane) % lanes == lane
-  prove has_word(scorer.packed, start, lane, word, grid.tones, scorer.width)
   lane_has_words(
     scorer.packed[start..start + scorer.width],
     lane,
@@ -270,20 +243,6 @@ proof fn lane_takes_score(
     min(next_fewest, max(fewest, score)),
     if score < fewest { command } else { winner },
   )
-
-  unfold lane_follows(scores, lane, block, fewest, next_fewest, winner)
-  unfold lane_follows(
-    scores,
-    lane,
-    block + 1,
-    min(fewest, score),
-    min(next_fewest, max(fewest, score)),
-    if score < fewest { command } else { winner },
-  )
-  prove every other in 0..scores.size {
-    has_scored(scores, lane, block + 1, other)
-      == (has_scored(scores, lane, block, other) or other == command)
-  }
 }
 
 spec fn is_lowest(scores: [Int], command: Int) -> Bool {
@@ -298,30 +257,6 @@ spec fn is_lowest_or_tie(verdict: Best?, scores: [Int]) -> Bool {
   }
 }
 
-proof fn lane_bounds_score(leaders: Leaders, scores: [Int], command: Int) {
-  spec lane = command % lanes
-
-  require leaders.follow(scores, (scores.size + lanes - 1) / lanes), 0 <= command < scores.size
-
-  claim scores[command]
-    >= if command == leaders.winner[lane] {
-      leaders.fewest[lane]
-    } else {
-      leaders.next_fewest[lane]
-    }
-
-  claim scores[command] >= leaders.fewest[lane]
-
-  unfold lane_follows(
-    scores,
-    lane,
-    (scores.size + lanes - 1) / lanes,
-    leaders.fewest[lane],
-    leaders.next_fewest[lane],
-    leaders.winner[lane],
-  )
-}
-
 proof fn one_lane_wins(leaders: Leaders, scores: [Int], lane: Int) {
   require leaders.follow(scores, (scores.size + lanes - 1) / lanes), 0 <= lane < lanes
   require leaders.fewest[lane] < leaders.next_fewest[lane]
@@ -331,20 +266,6 @@ proof fn one_lane_wins(leaders: Leaders, scores: [Int], lane: Int) {
 
   claim is_lowest(scores, leaders.winner[lane])
     and scores[leaders.winner[lane]] == leaders.fewest[lane]
-
-  unfold lane_follows(
-    scores,
-    lane,
-    (scores.size + lanes - 1) / lanes,
-    leaders.fewest[lane],
-    leaders.next_fewest[lane],
-    leaders.winner[lane],
-  )
-  prove every command in 0..scores.size {
-    command == leaders.winner[lane] or leaders.fewest[lane] < scores[command]
-  } by {
-    lane_bounds_score(leaders, scores, command)
-  }
 }
 
 proof fn lanes_tie(leaders: Leaders, scores: [Int], first: Int, second: Int) {
@@ -356,34 +277,9 @@ proof fn lanes_tie(leaders: Leaders, scores: [Int], first: Int, second: Int) {
   require leaders.fewest[first]
     == if second == first { leaders.next_fewest[first] } else { leaders.fewest[second] }
   claim every command in 0..scores.size { not is_lowest(scores, command) }
-
-  prove every command in 0..scores.size { leaders.fewest[first] <= scores[command] } by {
-    lane_bounds_score(leaders, scores, command)
-  }
-
-  unfold lane_follows(
-    scores,
-    first,
-    (scores.size + lanes - 1) / lanes,
-    leaders.fewest[first],
-    leaders.next_fewest[first],
-    leaders.winner[first],
-  )
-  unfold lane_follows(
-    scores,
-    second,
-    (scores.size + lanes - 1) / lanes,
-    leaders.fewest[second],
-    leaders.next_fewest[second],
-    leaders.winner[second],
-  )
 }
 
 proof fn scores_give_verdict(verdict: Best?, words: [List<u8>], grid: Grid, jamming: Jamming) {
   require is_lowest_or_tie(verdict, scores_of(words, grid, jamming))
   claim is_verdict(verdict, words, grid, jamming)
-
-  prove every command in 0..words.size {
-    is_lowest(scores_of(words, grid, jamming), command) == fits_best(words, command, grid, jamming)
-  }
 }

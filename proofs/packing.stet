@@ -55,11 +55,6 @@ proof fn slot_is_inside(tones: ToneCount, slot: Int) {
   claim home(tones, slot) < width_for(tones)
 
   place_of_slot(tones, 64 / tones, slot)
-  unfold width_for(tones)
-}
-
-proof fn width_holds_every_slot(tones: ToneCount) {
-  claim width_for(tones) == tones.ceil_div(64 / tones), 1 <= width_for(tones) <= max_tones
 }
 
 spec fn fits_in(word: u64, bits: Int) -> Bool { bits >= 64 or bits >= 0 and word >> bits == 0 }
@@ -142,7 +137,6 @@ proof fn joined_wrong_ones(
   prove ((low_sent | (sent <<% shift)) ^ (low_heard | (heard <<% shift)))
       & (low_clear | (clear <<% shift))
     == low | (high <<% shift) by bits
-  prove fits_in(low, shift) and fits_in(high, bits) by bits
   joined_ones(low, high, shift, bits)
 }
 
@@ -168,7 +162,6 @@ proof fn packing_keeps_ones(sent: [u64], heard: [u64], clear: [u64], tones: Tone
     == range_list(0, end).sum(slot => wrong_ones(sent[slot], heard[slot], clear[slot]))
 
   if end == 0 {
-    prove wrong_ones(0, 0, 0) == 0
     sum_bounds(words, at => word_ones(sent, heard, clear, tones, at, end), 0, 0)
   } else {
     last = end - 1
@@ -234,7 +227,6 @@ proof fn packed_ones_are_faults(word: [u8], grid: Grid, jamming: Jamming) {
       and fits_in(clear[slot], grid.tones)
   } by {
     column_fits(grid.slots()[slot], word[slot], grid.tones)
-    column_fits(clear[slot], word[slot], grid.tones)
   }
 
   packing_keeps_ones(sent, grid.slots(), clear, grid.tones, grid.tones)
@@ -243,15 +235,7 @@ proof fn packed_ones_are_faults(word: [u8], grid: Grid, jamming: Jamming) {
       == faults_in_slot(word, grid, jamming, slot)
   } by {
     faults_are_ones(word, grid, jamming, slot)
-    unfold wrong_ones(sent[slot], grid.slots()[slot], clear[slot])
   }
-
-  sum_same(
-    range_list(0, grid.tones),
-    slot => wrong_ones(sent[slot], grid.slots()[slot], clear[slot]),
-    slot => faults_in_slot(word, grid, jamming, slot),
-  )
-  unfold count_faults(word, grid, jamming)
 }
 
 proof fn column_fits(column: u64, tone: u8, tones: ToneCount) {

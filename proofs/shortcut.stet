@@ -12,11 +12,6 @@ spec fn are_sets(users: [u64], cells: Int, stride: Int, commands: Int) -> Bool {
   }
 }
 
-proof fn word_of_set(cell: Int, cells: Int, stride: Int, at: Int) {
-  require 0 <= cell < cells, 0 <= at < stride
-  claim 0 <= cell * stride + at < cells * stride, (cell * stride + at) % stride == at
-}
-
 proof fn adding_a_user(
   users: [u64],
   cells: Int,
@@ -39,10 +34,6 @@ proof fn adding_a_user(
       stride,
       commands,
     )
-
-  word_of_set(cell, cells, stride, command / 64)
-  set_bit_if(users[at], command % 64, true)
-  prove has_only_commands(users[at] | (u64(1) <<% (command % 64)), command / 64, commands)
 }
 
 proof fn reading_a_set(shortcut: Shortcut, slot: Int, tone: Int, start: Int) {
@@ -56,14 +47,6 @@ proof fn reading_a_set(shortcut: Shortcut, slot: Int, tone: Int, start: Int) {
 
   claim 0 <= at <= shortcut.users.size - lanes and every k in 0..lanes {
     has_only_commands(shortcut.users[at + k], start + k, shortcut.code.words.size)
-  }
-
-  word_of_set(slot, shortcut.tones, shortcut.tones, tone)
-  word_of_set(cell, shortcut.tones * shortcut.tones, shortcut.stride, start + lanes - 1)
-  prove every k in 0..lanes {
-    0 <= at + k < shortcut.users.size and (at + k) % shortcut.stride == start + k
-  } by {
-    word_of_set(cell, shortcut.tones * shortcut.tones, shortcut.stride, start + k)
   }
 }
 
@@ -91,10 +74,5 @@ proof fn reading_a_slot(unread: u64, slots: [u64], clear_tones: u64, tones: Tone
   claim unread != 0, slot < slots.size and (slots[slot] & clear_tones).trailing_zeros() < tones
   claim are_clean(rest, slots, clear_tones), rest.count_ones() == unread.count_ones() - 1
 
-  prove unread != 0
-  first_bit(unread)
-  prove rest == without(unread, slot) by bits
-  clearing_a_bit(unread, slot)
   prove slots[slot] & clear_tones != 0
-  prove (slots[slot] & clear_tones).trailing_zeros() < tones by bits
 }

@@ -2,8 +2,8 @@
 // can't import it.
 import ./codewords { slots_apart, uses_each_tone_once }
 import ./fit {
-  count_faults, is_fault, is_jammed, jammed_cells_are_heard, no_faults, wholly_jammed_is_near,
-  no_tone_repeats, slot_of, without, clearing_a_bit,
+  count_faults, is_fault, is_jammed, jammed_cells_are_heard, no_faults, ones_are_bits,
+  wholly_jammed_is_near, no_tone_repeats, slot_of, without, clearing_a_bit,
 }
 import ./grid { Grid, Jamming, has_bit }
 import ./mains { Codebook, Decoded }
@@ -17,6 +17,18 @@ pub proof fn codewords_keep_both_rules(book: Codebook, command: Size, other: Siz
   claim if other != command {
     slots_apart(book.codeword(command), book.codeword(other)) >= book.distance()
   }
+}
+
+// The decoder uses this count too, so a slip in it could loosen rule 3 and keep it proved.
+pub proof fn jamming_counts_its_lines(jamming: Jamming) {
+  spec lines = range_list(0, 64)
+
+  claim jamming.count()
+    == lines.count(tone => has_bit(jamming.tones, tone))
+      + lines.count(slot => has_bit(jamming.slots, slot))
+
+  ones_are_bits(jamming.tones, 64)
+  ones_are_bits(jamming.slots, 64)
 }
 
 // Sends a command under any jamming, with nothing else wrong.

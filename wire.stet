@@ -25,7 +25,11 @@ pub data Noise {
 pub type Wire { noise: Noise, rng: random.Rng, slots_passed: Int = 0 }
 
 // The seed decides which tones go missing or stray, so a run can be repeated.
-pub fn Wire.new(take noise: Noise, seed: Int = 0) -> Wire { Wire { noise, rng: random.new(seed) } }
+pub fn Wire.new(take noise: Noise, seed: Int = 0) -> Wire {
+  claim identical(result.noise, noise) and result.slots_passed == 0
+
+  Wire { noise, rng: random.new(seed) }
+}
 
 // Returns what a receiver hears when this frame is sent next.
 pub fn Wire.carry(edit self, sent: Grid) -> Grid {

@@ -8,7 +8,7 @@
 1. Every codeword uses each tone exactly once.
 2. Any two codewords differ in at least the promised number of slots.
 3. If the jammed tones and slots together are fewer than that distance, and nothing else is wrong, I get the command that was sent.
-4. If two commands fit what was heard equally well, I'm told that it's undecodable, and get neither.
+4. If two commands fit what was heard equally well, and none fits better, I'm told that it's undecodable, and get neither.
 5. Jamming alone, however heavy, never turns my command into another one.
 6. The interference that I'm told about is what was on the wire, as far as the grid can show it.
 7. A sender and a receiver that ask for the same codebook get the same codewords.
@@ -17,5 +17,5 @@
 - Jammed tones and jammed slots count together against the distance.
 - If all slots but one are jammed, the one tone heard in the clear slot isn't reported as a whine, though its row is full. The same goes for a click when all tones but one are jammed.
 - With two tones, one whine and one click make the same grid. It's reported as a click, and the command is right either way.
-- A codebook has at least one command. With just one there can be no tie, so every grid gives that command.
+- A codebook has at least one command. With just one there can be no tie, so every grid gives that command, and its distance may be more than its tones.
 - On a simulated wire, tones go missing or stray before the jamming is added, so a jammed line is always full. A charger above the frame's tones has no effect.

@@ -75,16 +75,35 @@ These are from bench/main.stet, on one core with AVX-512. Without AVX-512, the l
 Building compares every pair, so 65,536 commands take about a minute.
 
 ## What's proved, and what's tested
-Proved, for every codebook:
+A codeword's *faults* are the cells, outside the jammed rows and columns, where the grid differs from it. The one with the fewest *fits best*.
+
+Proved of the decoder, for every codebook and every grid with the same number of tones:
+- `decode` returns, and never panics. It names a command exactly when that one fits better than all the others, so **a tie is undecodable.** That covers its vector scan and its shortcut.
+- **Fewer jammed tones and slots than the distance are survived,** when nothing else is wrong: `decode` says `:exact`, with the command that was sent.
+- **Jamming alone never gives another command,** however heavy it is. The answer is the one that was sent, or `:undecodable`.
+- The jamming that's reported is the grid's full rows and columns, apart from a line that the signal itself fills (see NOTES.md). The counts of missing and stray tones are exact, and `:exact` means that the grid is just the codeword plus that jamming.
+- With three or more tones, fewer jammed lines than tones, and nothing else wrong, the jamming that's reported is exactly what was in the frame. Past that, different jamming can make the same grid.
+
+Proved of building and sending:
 - Each codeword uses each tone exactly once, and any two differ in at least the promised number of slots. That's checked as each codeword is added, and the check is proved to be right and to be the only way in.
-- A codebook that's built has the tones, distance and number of commands that you asked for.
-- `encode` sets just the codeword's cells, and `Grid.jam` fills just the jammed rows and columns.
-- After fewer jammed tones and slots than the distance, the codeword that was sent is the only one whose tones are all heard. That `decode` then picks it is only tested.
+- `Codebook.of` accepts a table exactly when it isn't empty and keeps those two rules. The codebook has the tones and distance that you gave, and your codewords in your order.
+- If `Codebook.new` succeeds, the codebook has the tones, distance and number of commands that you asked for. `strongest` gives what `new` does at the largest distance, from 2 to the number of tones, where `new` succeeds. That assumes that `new` neither panics nor runs forever.
+- `encode` sets just the codeword's cells, and `Grid.jam` fills just the jammed rows and columns. `Grid.of_slots` accepts exactly the words that fit a frame, and keeps them.
+- A wire fills the lines that its chargers and dimmers drown, and without hiss it changes nothing else.
+
+To check what those say, read proved.stet, fit.stet and the claims in mains.stet, grid.stet and wire.stet. They take `has_bit` as the meaning of "bit t is set", and only tests check that. The files in proofs/ are the reasons, and can be skipped.
 
 Only tested:
-- `decode` agrees with a plain decoder, ties included, on every grid of three and four tones for several codebooks, and on random grids of up to 64 tones.
-- Jamming below the distance is survived and described exactly, and heavier jamming never gives another command. That's tried for every jamming of five small codes, and at random for the rest. NOTES.md has the exception for two tones.
+- **Both ends get the same codewords.** pinned.tests has checksums, for every number of tones and every distance, of the first codewords and of samples from all through the family that they come from. It also has 17 whole codebooks, built until the search gives up.
+- Adding commands leaves the earlier codewords alone.
+- That `new` succeeds and how many commands fit, and which error it or `of` gives.
 - A missing or stray tone uses up no more of the distance than a jammed line does.
-- That building succeeds and always gives the same codewords, and the simulated wire.
+- How often a wire's tones go missing or stray, and the wording of each description.
+- The shortcut answers the usual frames itself. If it didn't, decoding would only be slower.
 
-Indexes and arithmetic that aren't proved safe are checked at run time.
+The tests also compare `decode` with a plain decoder that shares nothing with the proofs.
+
+Checked at run time, with a panic:
+- A command or a grid fits the codebook.
+- A classical family's words keep the distance.
+- Indexes and arithmetic outside `decode` that aren't proved safe.

@@ -133,9 +133,14 @@ pub fn Grid.jamming(self) -> Jamming {
   all = low_bits(@tones)
   var tones = all, slots: u64 = 0
   for slot in 0..@tones {
-    // `tones` has the rows that are full so far, and `slots` the full columns that were passed.
+    // `tones` has the rows that are full so far.
     invariant every tone in 0..max_tones {
       has_bit(tones, tone) == (tone < @tones and every done in 0..slot { @has(tone, done) })
+    }
+
+    // The prover can find this one, but only by its longer search.
+    invariant every done in 0..max_tones {
+      has_bit(slots, done) == (done < slot and @is_full_column(done))
     }
 
     proof full_word(@columns[slot], @tones)

@@ -68,11 +68,11 @@ These are from bench/main.stet, on one core with AVX-512. Without AVX-512, the l
 | Tones | Commands | Building | Decoding, within the promise | Decoding pure noise |
 |-:|-:|-:|-:|-:|
 | 8 | 56 | 0.04 ms | 40 ns | 100 ns |
-| 16 | 240 | 0.3 ms | 60 ns | 270 ns |
-| 17 | 4,080 | 40 ms | 120 ns | 4 µs |
-| 64 | 4,032 | 60 ms | 310 ns | 64 µs |
+| 16 | 240 | 0.2 ms | 60 ns | 270 ns |
+| 17 | 4,080 | 13 ms | 120 ns | 4 µs |
+| 64 | 4,032 | 30 ms | 310 ns | 64 µs |
 
-Building compares every pair, so 65,536 commands take about a minute.
+Building compares every pair, and the search may try thousands of shuffles for each codeword that it adds. So `strongest` takes from a few seconds to about a minute for 65,536 commands, depending on the tones. Nothing stops a request for millions, which can take hours.
 
 ## What's proved, and what's tested
 A codeword's *faults* are the cells, outside the jammed rows and columns, where the grid differs from it. The one with the fewest *fits best*.

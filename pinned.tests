@@ -20,7 +20,7 @@ fn add_codewords(edit checksum: u32, book: Codebook) {
   for command in 0..book.commands() { checksum = crc32(checksum, book.codeword(command)) }
 }
 
-// More commands than this would take hours to build.
+// More commands than this would take many minutes to build, at best.
 const most_commands = 1 << 20
 
 fn size_of(family: Family) -> Size {

@@ -42,6 +42,11 @@ pub fn Codewords.add(edit self, word: [u8]) -> Refusal? {
     == (uses_each_tone_once(word, @tones)
       and every other in old @words { slots_apart(other, word) >= @distance })
 
+  claim (result is some(:not_an_ordering)) == not uses_each_tone_once(word, @tones)
+  claim if result is some(:too_close_to(command)) {
+    command < @words.size and slots_apart(@words[command], word) < @distance
+  }
+
   claim @words == if result is none { old @words + [word] } else { old @words }
   claim @tones == old @tones and @distance == old @distance
 

@@ -33,8 +33,8 @@ pub type CommandCount = Int where 1 <= it <= 1 << 56
 // How many shuffles in a row may fail before the search for codewords gives up.
 pub const default_patience = 10_000
 
-// impossible has the most codewords that any code could have, and not_found has how many were
-// found.
+// impossible has a count that no code can exceed, though there may be none that reaches it.
+// not_found has how many codewords were found.
 pub type BuildError = impossible(Int) | not_found(Size)
 
 BuildError is Shown {
@@ -59,6 +59,9 @@ pub fn Codebook.new(
     result.tones() == tones and result.distance() == distance and result.commands() == commands
   }
 
+  claim if fails :impossible(most) { most < commands }
+  claim if fails :not_found(found) { found < commands }
+
   if search.upper_bound(tones, distance) is some(most) and commands > most {
     fail :impossible(most)
   }
@@ -71,6 +74,7 @@ pub fn Codebook.new(
 // Builds the codebook with the largest distance at which `new` finds enough codewords.
 pub fn Codebook.strongest(tones: ToneCount, commands: CommandCount) -> Codebook fails BuildError {
   claim if succeeds { result.tones() == tones and result.commands() == commands }
+  claim if succeeds { 2 <= result.distance() <= tones }
   claim if succeeds {
     Codebook.new(tones, result.distance(), commands) returns book and identical(book, result)
   }
@@ -110,6 +114,16 @@ pub fn Codebook.of(tones: ToneCount, distance: Distance, table: [List<u8>]) -> C
       and result.distance() == distance
       and result.commands() == table.size
       and every command, word in table { result.codeword(command) == word }
+  }
+
+  // An error points at a real fault in the table.
+  claim if fails :empty { table.is_empty() }
+  claim if fails :not_an_ordering(command) {
+    command < table.size and not uses_each_tone_once(table[command], tones)
+  }
+
+  claim if fails :too_close(earlier, later) {
+    earlier < later < table.size and slots_apart(table[earlier], table[later]) < distance
   }
 
   if table.is_empty() { fail :empty }

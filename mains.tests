@@ -177,6 +177,12 @@ fn capacity(tones: ToneCount, distance: Distance) -> Int {
   code.words.size
 }
 
+test "the count in not_found is the most that can be asked for" {
+  (tones, distance, most) = each((6, 5, 12), (12, 9, 1320), (14, 11, 2184))
+  expect Codebook.new(tones, distance, most).commands() == most
+  expect Codebook.new(tones, distance, most + 1) fails BuildError.not_found(most)
+}
+
 test "README.md's counts that come from the search" {
   expect capacity(12, 11) == 21
   expect capacity(16, 13) == 243

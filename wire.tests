@@ -56,3 +56,30 @@ test "tones go missing at the given rate, and none strays for it" {
   // A quarter of 12,000 tones, give or take four standard deviations.
   expect 2810 < missing < 3190
 }
+
+test "a tone that was sent isn't lost to stray ones" {
+  var wire = Wire.new(Noise { stray_chance: 0.9 })
+  for _ in 0..1000 {
+    heard = wire.carry(diagonal())
+    for slot in 0..4 { expect heard.has(slot, slot) }
+  }
+}
+
+test "hiss reaches every cell of a frame of any size" {
+  tones = each(2..=64)
+  var full = Grid.silent(tones)
+  full.jam(Jamming { slots: u64.max_value() })
+  var wire = Wire.new(Noise { missing_chance: 1.0, stray_chance: 1.0 })
+  expect wire.carry(Grid.silent(tones)) == full
+  expect wire.carry(full) == Grid.silent(tones)
+}
+
+test "each seed and each frame has its own hiss" {
+  var frames = Set<List<u64>>()
+  for seed in [Int.min_value(), -1, 0, 1, Int.max_value()] {
+    var wire = Wire.new(Noise { stray_chance: 0.5 }, seed)
+    for _ in 0..3 { frames.add(copy wire.carry(Grid.silent(8)).slots()) }
+  }
+
+  expect frames.size == 15
+}

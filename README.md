@@ -47,7 +47,7 @@ That prints `command 42: whine on tones 2, 5; clicks in slots 1, 5`. For a demo 
 | `book.decode(grid)` | Leaves out the full rows and columns, and finds the codeword that differs from the rest of the grid in the fewest cells. |
 | `Wire.new(noise, seed)`, `wire.carry(grid)` | Simulate chargers, dimmers, and tones that go missing or stray at random. |
 
-`decode` says `:exact` if the grid is one codeword plus jamming. It says `:nearest` if tones are also missing or stray, and counts them. **Noise on an idle wire can give `:nearest` too,** so decide how many you'll accept before you act on it. A tie is `:undecodable`. Finding where a frame starts is your receiver's job. A command or a grid that doesn't fit the codebook is a caller's mistake, and panics.
+`decode` says `:exact` if the grid is one codeword plus jamming. It says `:nearest` if tones are also missing or stray, and counts them. **Noise on an idle wire can give `:nearest` too,** so decide how many you'll accept before you act on it. **An idle wire can even give `:exact`,** if as many lines are jammed as there are tones, because they can cover a whole codeword. The report then shows at least `tones - 1` jammed lines, so check `jamming.count()` if a false command would be costly. A tie is `:undecodable`. Finding where a frame starts is your receiver's job. A command or a grid that doesn't fit the codebook is a caller's mistake, and panics.
 
 Both ends need the same tones and distance. With `new`, you can add commands later and the earlier codewords stay the same. With `strongest`, more commands may mean another distance, and so different codewords.
 
@@ -81,6 +81,7 @@ Proved of the decoder, for every codebook and every grid with the same number of
 - `decode` returns, and never panics. It names a command exactly when that one fits better than all the others, so **a tie is undecodable.** That covers its vector scan and its shortcut.
 - **Fewer jammed tones and slots than the distance are survived,** when nothing else is wrong: `decode` says `:exact`, with the command that was sent.
 - **Jamming alone never gives another command,** however heavy it is. The answer is the one that was sent, or `:undecodable`.
+- If nothing is sent, jamming alone gives `:exact` only with as many jammed lines as tones, and then at least `tones - 1` of them are reported.
 - The jamming that's reported is the grid's full rows and columns, apart from a line that the signal itself fills (see NOTES.md). The counts of missing and stray tones are exact, and `:exact` means that the grid is just the codeword plus that jamming.
 - With three or more tones, fewer jammed lines than tones, and nothing else wrong, the jamming that's reported is exactly what was in the frame. Past that, different jamming can make the same grid.
 

@@ -202,7 +202,8 @@ Interference is Shown {
 
 pub data Reception { command: Size, interference: Interference }
 
-// - exact: the grid is this command's codeword plus jamming, and no other's.
+// - exact: the grid is this command's codeword plus jamming, and no other's. An idle wire can give
+//   this too, if as many lines are jammed as there are tones.
 // - nearest: this command fits best, but tones are missing or stray. Noise on an idle wire can give
 //   this too, so look at how many before you act on it.
 // - undecodable: several commands tie.

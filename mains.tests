@@ -78,6 +78,20 @@ test "a blip on an idle wire isn't an exact match" {
   expect rotations_of_four().decode(drawn(["#...", "....", "....", "...."])) is :nearest(_)
 }
 
+// The grid is the same as if the command had been sent. See NOTES.md's open questions.
+test "jamming that covers a whole codeword is an exact match, even on an idle wire" {
+  jamming = Jamming { tones: 0b0011, slots: 0b1100 }
+  var heard = Grid.silent(4)
+  heard.jam(jamming)
+  expect rotations_of_four().decode(heard) == exactly(0, jamming)
+}
+
+test "three clicks and a whine on an idle wire look like a command under three clicks" {
+  var heard = Grid.silent(4)
+  heard.jam(Jamming { tones: 0b0100, slots: 0b0111 })
+  expect rotations_of_four().decode(heard) == exactly(3, Jamming { slots: 0b0111 })
+}
+
 test "every grid of three tones decodes as the plain decoder says" {
   table: List<List<u8>> = [[0, 1, 2], [1, 2, 0], [2, 0, 1], [0, 2, 1], [1, 0, 2], [2, 1, 0]]
   book = Codebook.of(3, 2, table[..each(1..=6)])

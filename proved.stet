@@ -5,7 +5,7 @@ import ./fit {
   count_faults, is_fault, is_jammed, jammed_cells_are_heard, no_faults, ones_are_bits,
   wholly_jammed_is_near, no_tone_repeats, slot_of, without, clearing_a_bit,
 }
-import ./grid { Grid, Jamming, has_bit }
+import ./grid { Grid, Jamming, ToneCount, has_bit }
 import ./mains { Codebook, Decoded }
 
 part proofs/jamming
@@ -64,6 +64,23 @@ pub fn send_through(book: Codebook, command: Size, jamming: Jamming) -> Decoded 
   }
 
   book.decode(heard)
+}
+
+// Rule 8: when nothing is sent, fewer jammed lines than tones never pass for an exact match.
+pub fn listen_while_idle(book: Codebook, jamming: Jamming) -> Decoded {
+  claim if jamming.count() < book.tones() { result is not :exact(_) }
+
+  // However heavy the jamming is, a caller can tell from the report that it might be made up.
+  claim if result is :exact(got) { got.interference.jamming.count() >= book.tones() - 1 }
+
+  var heard = Grid.silent(book.tones())
+  heard.jam(jamming)
+  decoded = book.decode(heard)
+  proof if decoded is :exact(got) {
+    made_up_by_jamming(book.codeword(got.command), heard, jamming)
+  }
+
+  decoded
 }
 
 spec fn reported(decoded: Decoded) -> Jamming {

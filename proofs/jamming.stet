@@ -208,3 +208,66 @@ proof fn light_click_shows(word: [u8], heard: Grid, jamming: Jamming, slot: Int)
     prove heard.is_alone_in_row(word[slot], slot)
   }
 }
+
+// If a grid of jamming alone has all of a codeword, there's a jammed line for each of its slots.
+proof fn made_up_by_jamming(word: [u8], heard: Grid, jamming: Jamming) {
+  require uses_each_tone_once(word, heard.tones), count_faults(word, heard, heard.jamming()) == 0
+  require every tone in 0..heard.tones {
+    every slot in 0..heard.tones { heard.has(tone, slot) == is_jammed(jamming, tone, slot) }
+  }
+
+  claim jamming.count() >= heard.tones
+  claim heard.jamming().count() >= heard.tones - 1
+
+  no_faults(word, heard, heard.jamming())
+  jammed_cells_are_heard(heard)
+  cover_takes_all_lines(word, heard.tones, jamming)
+
+  if every slot in 0..heard.tones { is_jammed(heard.jamming(), word[slot], slot) } {
+    cover_takes_all_lines(word, heard.tones, heard.jamming())
+  } else {
+    prove every slot in 0..heard.tones {
+      is_jammed(heard.jamming(), word[slot], slot) or heard.jamming().count() >= heard.tones - 1
+    } by {
+      hidden_line_is_the_last(heard, word[slot], slot)
+    }
+  }
+}
+
+proof fn cover_takes_all_lines(word: [u8], tones: ToneCount, jamming: Jamming) {
+  require uses_each_tone_once(word, tones)
+  require every slot in 0..tones { is_jammed(jamming, word[slot], slot) }
+  claim jamming.count() >= tones
+
+  // No codeword has tone 255, so this differs from it in every slot.
+  spec unlike = word.map(_ => u8(255))
+  wholly_jammed_is_near(word, unlike, tones, jamming)
+}
+
+// A full line is left out of the report only if all but one of the lines across it are in it.
+proof fn hidden_line_is_the_last(heard: Grid, tone: Int, slot: Int) {
+  require 0 <= tone < heard.tones, 0 <= slot < heard.tones
+  require heard.is_full_row(tone) or heard.is_full_column(slot)
+  claim is_jammed(heard.jamming(), tone, slot) or heard.jamming().count() >= heard.tones - 1
+
+  spec shown = heard.jamming()
+  prove every clear in 0..heard.tones {
+    if heard.is_alone_in_column(tone, clear) { shown.count() >= heard.tones - 1 }
+  } by {
+    prove every other in 0..heard.tones { other == clear or has_bit(shown.slots, other) } by {
+      if other != clear { lone_tone_leaves_clicks(heard, tone, clear, other) }
+    }
+
+    nearly_full_mask(shown.slots, clear, heard.tones)
+  }
+
+  prove every clear in 0..heard.tones {
+    if heard.tones > 2 and heard.is_alone_in_row(clear, slot) { shown.count() >= heard.tones - 1 }
+  } by {
+    prove every other in 0..heard.tones { other == clear or has_bit(shown.tones, other) } by {
+      if other != clear { lone_slot_leaves_whines(heard, clear, slot, other) }
+    }
+
+    nearly_full_mask(shown.tones, clear, heard.tones)
+  }
+}

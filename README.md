@@ -92,7 +92,7 @@ Proved of building and sending:
 - `encode` sets just the codeword's cells, and `Grid.jam` fills just the jammed rows and columns. `Grid.of_slots` accepts exactly the words that fit a frame, and keeps them.
 - A wire fills the lines that its chargers and dimmers drown, and without hiss it changes nothing else.
 
-To check what those say, read proved.stet, fit.stet and the claims in mains.stet, grid.stet and wire.stet. They take `has_bit` as the meaning of "bit t is set", and only tests check that. The files in proofs/ are the reasons, and can be skipped.
+To check what those say, read proved.stet, fit.stet and the claims in mains.stet, grid.stet and wire.stet. The files in proofs/ are the reasons, and can be skipped.
 
 Only tested:
 - **Both ends get the same codewords.** pinned.tests has checksums, for every number of tones and every distance, of the first codewords and of samples from all through the family that they come from. It also has 17 whole codebooks, built until the search gives up.

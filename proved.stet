@@ -19,6 +19,12 @@ pub proof fn codewords_keep_both_rules(book: Codebook, command: Size, other: Siz
   }
 }
 
+// The code and its claims both read bits by has_bit, so a slip in it would change them alike.
+pub proof fn has_bit_reads_one_bit(mask: u64, at: Int) {
+  require 0 <= at < 64
+  claim has_bit(mask, at) == ((mask & (u64(1) << at)) != 0) by bits
+}
+
 // The decoder uses this count too, so a slip in it could loosen rule 3 and keep it proved.
 pub proof fn jamming_counts_its_lines(jamming: Jamming) {
   spec lines = range_list(0, 64)

@@ -98,7 +98,7 @@ Only tested:
 - **Both ends get the same codewords.** pinned.tests has checksums, for every number of tones and every distance, of the first codewords and of samples from all through the family that they come from. It also has 17 whole codebooks, built until the search gives up.
 - Adding commands leaves the earlier codewords alone.
 - That `new` succeeds and how many commands fit, and which error it or `of` gives.
-- A missing or stray tone uses up no more of the distance than a jammed line does.
+- A missing or stray tone uses up no more of the distance than a jammed line does. Every case is tried on six codes of up to five tones, and random ones at all sizes.
 - How often a wire's tones go missing or stray, and the wording of each description.
 - The shortcut answers the usual frames itself. If it didn't, decoding would only be slower.
 

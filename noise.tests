@@ -97,6 +97,42 @@ test "a missing or stray tone costs no more than a jammed line" (tones: ToneCoun
   }
 }
 
+// Tries each way to flip up to `flips` more cells, from `first_cell` on.
+fn survives_flips(
+  book: Codebook,
+  command: Size,
+  heard: Grid,
+  flips: Size,
+  first_cell: Size,
+) -> Bool {
+  if command_of(book.decode(heard)) != command { return false }
+  if flips == 0 { return true }
+  for cell in first_cell..heard.tones * heard.tones {
+    (tone, slot) = (cell / heard.tones, cell % heard.tones)
+    var flipped = heard
+    flipped.set(tone, slot, not heard.has(tone, slot))
+    if not survives_flips(book, command, flipped, flips - 1, cell + 1) { return false }
+  }
+
+  true
+}
+
+// Random flips seldom fill a line, break a jammed one, or all land on one rival's cells.
+test "every mix of jamming and flipped cells below the distance is survived by a small code" {
+  set_time_limit(120s)
+  (tones, distance, commands) =
+    each((2, 2, 2), (3, 3, 3), (4, 3, 12), (4, 4, 4), (5, 4, 20), (5, 5, 5))
+  book = Codebook.new(tones, distance, commands)
+  for command in 0..commands {
+    for lines in 0..1 << (2 * tones) {
+      jamming = Jamming { tones: u64(lines >> tones), slots: u64(lines % (1 << tones)) }
+      if jamming.count() >= distance { continue }
+      flips = distance - 1 - jamming.count()
+      expect survives_flips(book, command, jammed(book, command, jamming), flips, 0)
+    }
+  }
+}
+
 test "any noise decodes as the plain decoder says" (tones: ToneCount, seed: u64) {
   var rng = random.new(seed)
   compare_with_plain(edit rng, random_book(edit rng, tones), 6)

@@ -95,7 +95,7 @@ Proved of building and sending:
 To check what those say, read proved.stet, fit.stet and the claims in mains.stet, grid.stet and wire.stet. The files in proofs/ are the reasons, and can be skipped.
 
 Only tested:
-- **Both ends get the same codewords.** pinned.tests has checksums, for every number of tones and every distance, of the first codewords and of samples from all through the family that they come from. It also has 17 whole codebooks, built until the search gives up.
+- **Both ends get the same codewords.** pinned.tests has checksums, for every number of tones and every distance, of the first codewords and of samples from all through the family that they come from. It also has 17 whole codebooks, built until the search gives up. slow/families.stet, which the gate doesn't run, builds and checks the whole of each family that comes from a finite field.
 - Adding commands leaves the earlier codewords alone.
 - That `new` succeeds and how many commands fit, and which error it or `of` gives.
 - A missing or stray tone uses up no more of the distance than a jammed line does. Every case is tried on six codes of up to five tones, and random ones at all sizes.

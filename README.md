@@ -39,7 +39,7 @@ That prints `command 42: whine on tones 2, 5; clicks in slots 1, 5`. For a demo 
 
 | Call | What it does |
 |-|-|
-| `Codebook.new(tones, distance, commands)` | Builds a codebook of 2 to 64 tones. It fails with `:impossible` if there are too many commands for any such code, or `:not_found` if its search gives up, which `patience:` puts off. |
+| `Codebook.new(tones, distance, commands)` | Builds a codebook of 2 to 64 tones. It fails with `:impossible` if a simple count rules out that many commands, or `:not_found` if its search gives up. `patience:` puts that off, though there may be no such code to find. |
 | `Codebook.strongest(tones, commands)` | Builds the one with the largest distance that `new` can reach. |
 | `Codebook.of(tones, distance, table)` | Checks and uses your own codewords. |
 | `book.codeword(command)`, `book.encode(command)` | Give the tone for each slot, or the same as a `Grid`. |
@@ -49,7 +49,7 @@ That prints `command 42: whine on tones 2, 5; clicks in slots 1, 5`. For a demo 
 
 `decode` says `:exact` if the grid is one codeword plus jamming. It says `:nearest` if tones are also missing or stray, and counts them. **Noise on an idle wire can give `:nearest` too,** so decide how many you'll accept before you act on it. **An idle wire can even give `:exact`,** if as many lines are jammed as there are tones, because they can cover a whole codeword. The report then shows at least `tones - 1` jammed lines, so check `jamming.count()` if a false command would be costly. A tie is `:undecodable`. Finding where a frame starts is your receiver's job. A command or a grid that doesn't fit the codebook is a caller's mistake, and panics.
 
-Both ends need the same tones and distance. With `new`, you can add commands later and the earlier codewords stay the same. With `strongest`, more commands may mean another distance, and so different codewords.
+Both ends need the same tones and distance. With `new`, you can add commands later and the earlier codewords stay the same. But a receiver that doesn't have a new command yet may report it as the `:nearest` of its own. With `strongest`, more commands may mean another distance, and so different codewords.
 
 ## How many commands fit
 | Tones | Distance n | n − 1 | n − 2 | n − 3 |
@@ -87,7 +87,7 @@ Proved of the decoder, for every codebook and every grid with the same number of
 
 Proved of building and sending:
 - Each codeword uses each tone exactly once, and any two differ in at least the promised number of slots. That's checked as each codeword is added, and the check is proved to be right and to be the only way in.
-- `Codebook.of` accepts a table exactly when it isn't empty and keeps those two rules. The codebook has the tones and distance that you gave, and your codewords in your order.
+- `Codebook.of` accepts a table exactly when it isn't empty and keeps those two rules. The codebook has the tones and distance that you gave, and your codewords in your order. If it refuses a table, the fault that it names is real.
 - If `Codebook.new` succeeds, the codebook has the tones, distance and number of commands that you asked for. `strongest` gives what `new` does at the largest distance, from 2 to the number of tones, where `new` succeeds. That assumes that `new` neither panics nor runs forever.
 - `encode` sets just the codeword's cells, and `Grid.jam` fills just the jammed rows and columns. `Grid.of_slots` accepts exactly the words that fit a frame, and keeps them.
 - A wire fills the lines that its chargers and dimmers drown, and without hiss it changes nothing else.
@@ -97,9 +97,9 @@ To check what those say, read proved.stet, fit.stet and the claims in mains.stet
 Only tested:
 - **Both ends get the same codewords.** pinned.tests has checksums, for every number of tones and every distance, of the first codewords and of samples from all through the family that they come from. It also has 17 whole codebooks, built until the search gives up. slow/families.stet, which the gate doesn't run, builds and checks the whole of each family that comes from a finite field.
 - Adding commands leaves the earlier codewords alone.
-- That `new` succeeds and how many commands fit, and which error it or `of` gives.
+- That `new` succeeds and how many commands fit, which error it gives, and how long it takes.
 - A missing or stray tone uses up no more of the distance than a jammed line does. Every case is tried on six codes of up to five tones, and random ones at all sizes.
-- How often a wire's tones go missing or stray, and the wording of each description.
+- Which of a wire's tones go missing or stray and how often, and the wording of each description.
 - The shortcut answers the usual frames itself. If it didn't, decoding would only be slower.
 
 The tests also compare `decode` with a plain decoder that shares nothing with the proofs.

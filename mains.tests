@@ -142,6 +142,12 @@ test strongest_distance {
   64, 65  => 63
 }
 
+test "a receiver may take a command that it doesn't have for a near match" {
+  var heard = Codebook.new(4, 3, 12).encode(4)
+  heard.jam(Jamming { slots: 0b0110 })
+  expect Codebook.new(4, 3, 2).decode(heard) is :nearest(_)
+}
+
 test "adding commands leaves the earlier codewords alone" {
   (tones, distance) = each((8, 6), (7, 4), (15, 13))
   expect table_of(Codebook.new(tones, distance, 60))[..40]

@@ -57,6 +57,8 @@ pub fn Codewords.add(edit self, word: [u8]) -> Refusal? {
   if lane == 0 { @blocks.push(List.filled(@tones, [u8(0); lanes])) }
   for slot, tone in word {
     invariant has_shape(@blocks, @words.size + 1, @tones)
+
+    // The earlier words stay as they are, and the new one fills its lane.
     invariant every command, other in @words { holds_word(@blocks, command, other) }
     invariant holds_word(@blocks, @words.size, word[..slot])
 
@@ -81,8 +83,6 @@ simd fn Codewords.first_too_close(self, word: [u8]) -> Size? {
     apart = count_differences(rows, word)
     prove every k in 0..min(lanes, @words.size - block * lanes) {
       apart[k] == slots_apart(@words[block * lanes + k], word)
-    } by {
-      lane_is_word(rows, k, @words[block * lanes + k], word, word.size)
     }
 
     var fewest = u8.max_value()
@@ -116,15 +116,7 @@ inline fn count_differences(rows: [[u8; lanes]], word: [u8]) -> [u8; lanes] {
 
   var apart = [u8(0); lanes]
   for slot, tone in word {
-    invariant every k in 0..lanes { apart[k] == lane_apart(rows, k, word, slot) }
-
-    for k in 0..lanes {
-      invariant every lane in 0..lanes {
-        apart[lane] == lane_apart(rows, lane, word, slot + Int(lane < k))
-      }
-
-      apart[k] +%= u8(rows[slot][k] != tone)
-    }
+    for k in 0..lanes { apart[k] +%= u8(rows[slot][k] != tone) }
   }
 
   apart

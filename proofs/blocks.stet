@@ -28,11 +28,3 @@ spec fn lane_apart(rows: [[u8; lanes]], lane: Int, word: [u8], end: Int) -> Int 
   if end == 0 { return 0 }
   lane_apart(rows, lane, word, end - 1) + Int(rows[end - 1][lane] != word[end - 1])
 }
-
-proof fn lane_is_word(rows: [[u8; lanes]], lane: Int, other: [u8], word: [u8], end: Int) {
-  require is_in_lane(rows, lane, other), 0 <= end <= other.size, other.size == word.size
-  claim lane_apart(rows, lane, word, end)
-    == range_list(0, end).count(slot => other[slot] != word[slot])
-
-  if end > 0 { lane_is_word(rows, lane, other, word, end - 1) }
-}

@@ -83,3 +83,24 @@ test "each seed and each frame has its own hiss" {
 
   expect frames.size == 15
 }
+
+// A seed's run can be repeated in a later version, too.
+test "frames of every size are carried as they always were" {
+  (missing_chance, stray_chance, expected) = each(
+    (0.1, 0.1, u64(10764508633372438191)),
+    (0.3, 0.0, u64(4403555388068234523)),
+    (0.0, 0.02, u64(9314924245771885407)),
+  )
+
+  (charger, dimmer) = (Charger { tone: 2 }, Dimmer { period: 7, delay: 3 })
+  noise = Noise { chargers: [charger], dimmers: [dimmer], missing_chance, stray_chance }
+  var wire = Wire.new(noise, 5), checksum: u64 = 0
+  for tones in 2..=64 {
+    heard = wire.carry(Grid.of_slots(List.filled_by(tones, tone => u64(1) << tone)))
+    for slot in heard.slots() {
+      checksum = (checksum ^ slot ^ (checksum >> 32)) *% 0x100000001b3
+    }
+  }
+
+  expect checksum == expected
+}

@@ -52,6 +52,17 @@ GridError is Shown {
   }
 }
 
+// unknown_tone has the number of a slot with a tone that the wire or the receiver doesn't have.
+pub type SlotError = unknown_tone(Int)
+
+SlotError is Shown {
+  fn text(self) -> Text {
+    match self {
+      :unknown_tone(slot) => "slot {slot} has a tone that isn't in use"
+    }
+  }
+}
+
 pub fn Grid.silent(tones: ToneCount) -> Grid {
   claim result.tones == tones
   claim every tone in 0..tones {
@@ -105,6 +116,16 @@ pub fn Grid.set(edit self, tone: Int, slot: Int, is_heard: Bool = true) {
 
   bit = u64(1) << tone
   @columns[slot] = if is_heard { @columns[slot] | bit } else { @columns[slot] & ~bit }
+}
+
+internal fn Grid.set_slot(edit self, slot: Int, heard: u64) {
+  require 0 <= slot < @tones, heard <= low_bits(@tones)
+  claim @tones == old @tones
+  claim every column in 0..@tones {
+    @slots()[column] == if column == slot { heard } else { (old self).slots()[column] }
+  }
+
+  @columns[slot] = heard
 }
 
 // Fills the jammed rows and columns. Jamming outside the frame has no effect on it.

@@ -15,6 +15,7 @@ pub type ToneCount = grid.ToneCount
 pub type Distance = codewords.Distance
 pub type Grid = grid.Grid
 pub type GridError = grid.GridError
+pub type SlotError = grid.SlotError
 pub type Jamming = grid.Jamming
 pub type Wire = wire.Wire
 pub type Noise = wire.Noise

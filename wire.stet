@@ -1,12 +1,12 @@
 // A home's power wiring, simulated a slot at a time.
 import random
-import ./grid { Grid, Jamming, ToneCount, has_bit, max_tones }
+import ./grid { Grid, SlotError, ToneCount, has_bit, low_bits, max_tones }
 
 pub type Tone = Int where 0 <= it < max_tones
 pub type Period = Int where it >= 1
 pub type Chance = F64 where 0.0 <= it <= 1.0
 
-// A charger drowns its tone all the time. One above a frame's tones doesn't disturb it.
+// A charger drowns its tone all the time. One above the tones in use has no effect.
 pub data Charger { tone: Tone }
 
 // A dimmer switches at the same point of each mains cycle. It's quiet for `delay` slots, and then
@@ -21,7 +21,7 @@ pub data Noise {
   stray_chance: Chance = 0.0,
 }
 
-// Frames follow each other with no gap, so a dimmer's clicks drift through them.
+// Frames and runs follow each other with no gap, so a dimmer's clicks drift through them.
 pub type Wire { noise: Noise, rng: random.Rng, slots_passed: Int = 0 }
 
 // The seed decides which tones go missing or stray, so a run can be repeated.
@@ -51,33 +51,40 @@ pub fn Wire.carry(edit self, sent: Grid) -> Grid {
     }
   }
 
+  whines = @noise.whines()
   var heard = sent
-  if @noise.missing_chance > 0.0 or @noise.stray_chance > 0.0 { @add_hiss(edit heard) }
-
-  var jamming = Jamming {}
-  for done, charger in @noise.chargers {
-    invariant every tone in 0..max_tones {
-      has_bit(jamming.tones, tone) == any each in @noise.chargers[..done] { each.tone == tone }
-    }
-
-    jamming.tones |= u64(1) << charger.tone
-  }
-
-  for done, dimmer in @noise.dimmers {
-    invariant every slot in 0..sent.tones {
-      has_bit(jamming.slots, slot)
-        == any each in @noise.dimmers[..done] { each.clicks_at(start + slot) }
-    }
-
-    jamming.slots |= dimmer.clicks(@slots_passed, sent.tones)
-  }
-
-  heard.jam(jamming)
-  @slots_passed += sent.tones
+  for slot, word in sent.slots() { heard.set_slot(slot, @carry_slot(sent.tones, whines, word)) }
   heard
 }
 
-// Time is counted in slots, from the start of the wire's first frame.
+// Returns what a receiver hears when this run of slots is sent next. It may have any length.
+pub fn Wire.carry_slots(edit self, tones: ToneCount, sent: [u64]) -> List<u64> fails SlotError {
+  if sent.find_where(word => word > low_bits(tones)) is some(slot) { fail :unknown_tone(slot) }
+
+  whines = @noise.whines()
+  var heard = List<u64>()
+  for word in sent { heard.push(@carry_slot(tones, whines, word)) }
+  heard
+}
+
+// Every slot goes through here, so it doesn't matter how they're split into runs and frames.
+inline fn Wire.carry_slot(edit self, tones: ToneCount, whines: u64, sent: u64) -> u64 {
+  var heard = sent
+
+  // A click hides its slot's hiss, which is drawn all the same.
+  if @noise.missing_chance > 0.0 or @noise.stray_chance > 0.0 {
+    for tone in 0..tones {
+      chance = if has_bit(sent, tone) { @noise.missing_chance } else { @noise.stray_chance }
+      heard ^= u64(@rng.chance(chance)) << tone
+    }
+  }
+
+  is_click = @noise.dimmers.any(dimmer => dimmer.is_clicking(@slots_passed))
+  @slots_passed += 1
+  if is_click { low_bits(tones) } else { heard | (whines & low_bits(tones)) }
+}
+
+// Time is counted in slots, from the wire's first.
 spec fn Noise.drowns(self, tone: Int, time: Int) -> Bool {
   (any charger in @chargers { charger.tone == tone })
     or any dimmer in @dimmers { dimmer.clicks_at(time) }
@@ -87,25 +94,25 @@ spec fn Dimmer.clicks_at(self, time: Int) -> Bool {
   time >= @delay and (time - @delay) % @period == 0
 }
 
-fn Wire.add_hiss(edit self, edit frame: Grid) {
-  for slot in 0..frame.tones {
-    for tone in 0..frame.tones {
-      was_sent = frame.has(tone, slot)
-      chance = if was_sent { @noise.missing_chance } else { @noise.stray_chance }
-      if @rng.chance(chance) { frame.set(tone, slot, not was_sent) }
-    }
+// Returns a bit for each tone that a charger drowns.
+fn Noise.whines(self) -> u64 {
+  claim every tone in 0..max_tones {
+    has_bit(result, tone) == any charger in @chargers { charger.tone == tone }
   }
+
+  var whines: u64 = 0
+  for done, charger in @chargers {
+    invariant every tone in 0..max_tones {
+      has_bit(whines, tone) == any each in @chargers[..done] { each.tone == tone }
+    }
+
+    whines |= u64(1) << charger.tone
+  }
+
+  whines
 }
 
-// Returns a bit for each click in the `count` slots from `start` on.
-fn Dimmer.clicks(self, start: Int, count: ToneCount) -> u64 {
-  claim every slot in 0..count { has_bit(result, slot) == @clicks_at(start + slot) }
-
-  var mask: u64 = 0
-  for slot in 0..count {
-    elapsed = start + slot - @delay
-    if elapsed >= 0 and elapsed % @period == 0 { mask |= u64(1) << slot }
-  }
-
-  mask
+fn Dimmer.is_clicking(self, time: Int) -> Bool {
+  elapsed = time - @delay
+  elapsed >= 0 and elapsed % @period == 0
 }

@@ -1,3 +1,5 @@
+import ./grid { Jamming }
+
 fn diagonal() -> Grid { Grid.of_slots([1, 2, 4, 8]) }
 
 fn cells_heard(frame: Grid) -> Int { frame.slots().sum(slot => slot.count_ones()) }
@@ -103,4 +105,66 @@ test "frames of every size are carried as they always were" {
   }
 
   expect checksum == expected
+}
+
+fn hissing_house() -> Noise {
+  Noise {
+    chargers: [Charger { tone: 2 }, Charger { tone: 5 }],
+    dimmers: [Dimmer { period: 4, delay: 1 }],
+    missing_chance: 0.1,
+    stray_chance: 0.1,
+  }
+}
+
+test "a run has the chargers within its tones, and the dimmers run on from call to call" {
+  chargers: List<Charger> = [Charger { tone: 1 }, Charger { tone: 3 }]
+  var wire = Wire.new(Noise { chargers, dimmers: [Dimmer { period: 3, delay: 2 }] })
+  expect wire.carry_slots(3, [0, 1, 0, 4]) == [2, 3, 7, 6]
+  expect wire.carry_slots(3, []).is_empty()
+  expect wire.carry_slots(4, [0]) == [10]
+  expect wire.carry_slots(64, [0, 1 << 63]) == [u64.max_value(), (1 << 63) + 10]
+}
+
+test "24 slots come out the same as frames, as one run and as a mix with a refused run" {
+  sent = List.filled_by(24, slot => u64(1) << (slot * 3 % 8))
+  seed = each(0..20)
+  var framed = Wire.new(hissing_house(), seed), in_frames = List<u64>()
+  for frame in sent.chunks(8) { in_frames.extend(framed.carry(Grid.of_slots(frame)).slots()) }
+
+  var whole = Wire.new(hissing_house(), seed)
+  expect whole.carry_slots(8, sent) == in_frames
+
+  var mixed = Wire.new(hissing_house(), seed), in_pieces = List<u64>()
+  for run in [sent[..3], sent[3..3], sent[3..8]] { in_pieces.append(mixed.carry_slots(8, run)) }
+  in_pieces.extend(mixed.carry(Grid.of_slots(sent[8..16])).slots())
+  expect mixed.carry_slots(8, [1, 256]) fails :unknown_tone(1)
+  for slot in sent[16..] { in_pieces.append(mixed.carry_slots(8, [slot])) }
+  expect in_pieces == in_frames
+}
+
+type Piece = frame | run(u8)
+
+test "any split gives the same slots" (tones: ToneCount, noise: Noise, seed: Int, split: [Piece]) {
+  var rng = random.new(seed), wire = Wire.new(noise, seed)
+  var sent = List<u64>(), heard = List<u64>()
+  for piece in split {
+    size = if piece is :run(length) { Int(length) } else { tones }
+    slots = List.filled_by(size, _ => rng.next() & low_bits(tones))
+    sent.extend(slots)
+    match piece {
+      :frame => heard.extend(wire.carry(Grid.of_slots(slots)).slots())
+      :run(_) => heard.append(wire.carry_slots(tones, slots))
+    }
+  }
+
+  var twin = Wire.new(noise, seed)
+  expect twin.carry_slots(tones, sent) == heard
+}
+
+test "a run is refused at its first slot with a tone that isn't in use" {
+  tones = each(2..64)
+  bad = each(u64(1) << tones, u64(1) << 63)
+  var wire = Wire.new(Noise {})
+  expect wire.carry_slots(tones, [0, low_bits(tones), bad, bad]) fails :unknown_tone(2)
+  expect "{SlotError.unknown_tone(2)}" == "slot 2 has a tone that isn't in use"
 }

@@ -6,6 +6,7 @@ pub module
 import ./codewords { Codewords, slots_apart, uses_each_tone_once }
 import ./fit { count_faults, count_missing, count_stray, faults_are_missing_or_stray }
 import ./grid
+import ./marker { frame_start, marker_slot, message_size }
 import ./scoring { Scorer }
 import ./search
 import ./shortcut { Shortcut }
@@ -180,6 +181,21 @@ pub fn Codebook.encode(self, command: Size) -> Grid {
   var frame = Grid.silent(@tones())
   for slot, tone in @codeword(command) { frame.set(tone, slot) }
   frame
+}
+
+// Returns the slots to send to a receiver that doesn't know where frames start: a silent slot,
+// every tone twice, a silent slot and the codeword.
+pub fn Codebook.message(self, command: Size) -> List<u64> {
+  require command < @commands()
+
+  var slots = List.filled(message_size(@tones()), u64(0))
+  for tone in 0..@tones() {
+    slots[marker_slot(tone)] = u64(1) << tone
+    slots[marker_slot(tone) + 1] = u64(1) << tone
+  }
+
+  for slot, tone in @codeword(command) { slots[frame_start(@tones()) + slot] = u64(1) << tone }
+  slots
 }
 
 // How the grid differs from the command's codeword. Outside the jamming, `missing` counts the tones

@@ -216,3 +216,15 @@ test "a lone command is the answer for every grid, even at a distance over the t
     expect book.decode(heard) is not :undecodable(_)
   }
 }
+
+test "a message is silence, every tone twice, silence and the codeword" {
+  expect Codebook.new(4, 4, 4).message(1) == [0, 1, 1, 2, 2, 4, 4, 8, 8, 0, 2, 4, 8, 1]
+
+  tones = each(2..=64)
+  book = Codebook.new(tones, tones, 2)
+  var expected: List<u64> = [0]
+  for tone in 0..tones { expected.grow_by(2, u64(1) << tone) }
+  expected.push(0)
+  expected.extend(book.encode(1).slots())
+  expect book.message(1) == expected
+}

@@ -7,6 +7,7 @@ import ./codewords { Codewords, slots_apart, uses_each_tone_once }
 import ./fit { count_faults, count_missing, count_stray, faults_are_missing_or_stray }
 import ./grid
 import ./marker { frame_start, marker_slot, message_size }
+import ./receiver
 import ./scoring { Scorer }
 import ./search
 import ./shortcut { Shortcut }
@@ -18,6 +19,10 @@ pub type Grid = grid.Grid
 pub type GridError = grid.GridError
 pub type SlotError = grid.SlotError
 pub type Jamming = grid.Jamming
+pub type Receiver = receiver.Receiver
+pub type Report = receiver.Report
+pub type Delivery = receiver.Delivery
+pub type Loss = receiver.Loss
 pub type Wire = wire.Wire
 pub type Noise = wire.Noise
 pub type Charger = wire.Charger

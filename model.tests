@@ -1,6 +1,6 @@
-// A plain decoder, written from SPEC.md's words. It looks at one cell at a time, and uses the
-// package only to read a codeword or a cell.
-import ./mains { Codebook, Decoded, Grid, Interference, Jamming, Reception }
+// A plain decoder and receiver, written from the words of SPEC.md and NOTES.md. They look at one
+// cell at a time, and use the package only to read a codeword or a cell.
+import ./mains { Codebook, Decoded, Delivery, Grid, Interference, Jamming, Loss, Reception, Report }
 
 pub fn plain_decode(book: Codebook, heard: Grid) -> Decoded {
   lines = List.filled_by(heard.tones, line => line)
@@ -31,6 +31,42 @@ pub fn plain_decode(book: Codebook, heard: Grid) -> Decoded {
   [winner] = candidates.filter(each => faults_of(each) == fewest) else return :undecodable(jamming)
   if fewest == 0 { :exact(winner) } else { :nearest(winner) }
 }
+
+// Says what a receiver reports after the last of these slots.
+pub fn plain_report(book: Codebook, slots: [u64]) -> Report? {
+  n = book.tones()
+  first_slot = slots.size - (3 * n + 2)
+  if first_slot < 0 { return none }
+
+  message = slots[first_slot..]
+  tones = List.filled_by(n, tone => tone)
+  usable = tones.filter(tone => {
+    not message.all(slot => is_in(slot, tone))
+      and not marker_slots(message, tone).any(slot => tones.all(other => is_in(slot, other)))
+  })
+
+  in_both = usable.count(tone => marker_slots(message, tone).all(slot => is_in(slot, tone)))
+  if in_both < 2 or in_both <= usable.size - in_both { return none }
+
+  frame = Grid.of_slots(message.last_items(n)) catch _ { panic("a slot is too wide") }
+  match plain_decode(book, frame) {
+    :undecodable(jamming) => :garbled(Loss { first_slot, jamming })
+    :exact(got) | :nearest(got) => {
+      jamming = got.interference.jamming
+      lines = tones.count(line => is_in(jamming.tones, line))
+        + tones.count(line => is_in(jamming.slots, line))
+      if lines + faults_of(got) >= min(book.distance(), n) {
+        return :garbled(Loss { first_slot, jamming })
+      }
+
+      :delivered(Delivery { first_slot, command: got.command, interference: got.interference })
+    }
+  }
+}
+
+fn marker_slots(message: [u64], tone: Int) -> [u64] { message[1..][2 * tone..][..2] }
+
+fn is_in(mask: u64, line: Int) -> Bool { (mask & (u64(1) << line)) != 0 }
 
 fn faults_of(reception: Reception) -> Int {
   reception.interference.missing + reception.interference.stray

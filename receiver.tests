@@ -95,3 +95,14 @@ test "a report is described in words" {
   expect "{delivered(5, 42, Jamming { tones: 0b100 })}" == "command 42 at slot 5 (whine on tone 2)"
   expect "{garbled(Jamming { slots: 0b11 })}" == "garbled at slot 0 (clicks in slots 0, 1)"
 }
+
+test "a tone is a whine only if it's heard in every slot of the message" {
+  // Tone 2 loses its marker and tone 3 is clicked, so the marker is found only if tone 0 counts.
+  var heard = with_slots(message, [5], 0).map(slot => slot | 0b1)
+  heard[7] = 15
+  expect reports(four_commands(), heard).is_empty()
+
+  gap = each(0, 3, 4, 5, 6, 9, 10, 11, 12, 13)
+  heard[gap] &= ~u64(1)
+  expect reports(four_commands(), heard).size == 1
+}

@@ -1,0 +1,162 @@
+// What a receiver promises under noise, and that it agrees with the plain one under any.
+import random
+import ./grid { low_bits }
+import ./mains { Codebook, Noise, Receiver, ToneCount, Wire }
+import ./model { mask_of, plain_report }
+
+data Sending { first_slot: Int, command: Size }
+
+// What a sender puts on the wire, and where its messages start.
+data Traffic { slots: List<u64> = [], sendings: List<Sending> = [] }
+
+fn Traffic.send(edit self, sender: Codebook, command: Size) {
+  @sendings.push(Sending { first_slot: @slots.size, command })
+  @slots.append(sender.message(command))
+}
+
+// Many messages repeat the last one or follow it at once, since those are the easiest to misread.
+fn random_traffic(edit rng: random.Rng, sender: Codebook, messages: Size) -> Traffic {
+  var traffic = Traffic {}, command = 0
+  for _ in 0..messages {
+    if rng.chance(0.7) { command = rng.below(sender.commands()) }
+    if rng.chance(0.5) { traffic.slots.grow_by(rng.below(4 * sender.tones()), 0) }
+    traffic.send(sender, command)
+  }
+
+  traffic
+}
+
+fn random_sender(edit rng: random.Rng, tones: ToneCount) -> Codebook {
+  Codebook.strongest(tones, 1 + rng.below(min(tones * tones - tones, 150)))
+}
+
+fn random_lines(edit rng: random.Rng, among: Size, count: Size) -> List<Int> {
+  rng.sample(List.filled_by(among, line => line), count)
+}
+
+fn jam(slots: [u64], tones: ToneCount, whines: u64, clicks: [Int]) -> List<u64> {
+  var heard = slots.map(slot => slot | whines)
+  for at in clicks { heard[at] = low_bits(tones) }
+  heard
+}
+
+// Checks rules 9 and 10 of NOTES.md, for a receiver that misses the first `missed` slots.
+fn check_promises(book: Codebook, traffic: Traffic, whines: u64, clicks: [Int], missed: Size) {
+  var receiver = Receiver.new(book), delivered = List<Sending>()
+  for slot in jam(traffic.slots, book.tones(), whines, clicks)[missed..] {
+    match receiver.hear(slot) {
+      none => {}
+      some(:delivered(got)) =>
+        delivered.push(Sending { first_slot: missed + got.first_slot, command: got.command })
+      some(:garbled(lost)) => {
+        expect traffic.sendings.any(sent => sent.first_slot == missed + lost.first_slot)
+      }
+    }
+  }
+
+  expect delivered.all(got => traffic.sendings.has(got))
+  for sent in traffic.sendings {
+    if sent.first_slot < missed or sent.command >= book.commands() { continue }
+    end = sent.first_slot + 3 * book.tones() + 2
+    lines = whines.count_ones() + clicks.count(at => sent.first_slot <= at < end)
+    if lines < book.distance() and lines <= book.tones() - 2 {
+      expect delivered.count(got => got == sent) == 1
+    }
+  }
+}
+
+test "jamming never misleads, and light jamming loses nothing" (tones: ToneCount, seed: u64) {
+  var rng = random.new(seed)
+  sender = random_sender(edit rng, tones)
+  book = Codebook.new(tones, sender.distance(), 1 + rng.below(sender.commands()))
+  traffic = random_traffic(edit rng, sender, 12)
+
+  // Half of the messages get the most clicks that are promised, and the rest get any number.
+  promised = min(book.distance() - 1, tones - 2)
+  whines =
+    random_lines(edit rng, tones, rng.below(1 + if rng.chance(0.8) { promised } else { tones }))
+  var clicks = List<Int>()
+  size = 3 * tones + 2
+  for sent in traffic.sendings {
+    count = if rng.chance(0.5) { max(promised - whines.size, 0) } else { rng.below(size + 1) }
+    clicks.append(random_lines(edit rng, size, count).map(at => sent.first_slot + at))
+  }
+
+  // Clicks fall between messages too.
+  for at in 0..traffic.slots.size {
+    is_between = traffic.sendings.all(sent => not (0 <= at - sent.first_slot < size))
+    if is_between and rng.chance(0.3) { clicks.push(at) }
+  }
+
+  check_promises(book, traffic, mask_of(whines), clicks, rng.below(size))
+}
+
+test "every jamming of a small message keeps both promises" {
+  set_time_limit(120s)
+  (sender, book) = (Codebook.new(3, 2, 6), Codebook.new(3, 2, 3))
+  command = each(0..6)
+  var traffic = Traffic {}
+  for _ in 0..2 { traffic.send(sender, command) }
+  slots = List.filled_by(22, at => at)
+  for whines in 0..8 {
+    for pattern in 0..1 << 11 {
+      check_promises(
+        book,
+        traffic,
+        u64(whines),
+        slots.filter(at => (pattern >> (at % 11)) & 1 == 1),
+        0,
+      )
+    }
+  }
+}
+
+test "a click in every second slot hides every marker" {
+  (tones, phase) = (each(2..=64), each(0, 1))
+  book = Codebook.new(tones, tones, 1)
+  clicks = List.filled_by(3 * tones + 2, at => at).filter(at => at % 2 == phase)
+  var receiver = Receiver.new(book)
+  for slot in jam(book.message(0), tones, 0, clicks) { expect receiver.hear(slot) is none }
+}
+
+fn compare_with_plain(book: Codebook, slots: [u64]) {
+  var receiver = Receiver.new(book)
+  for at, slot in slots {
+    expect receiver.hear(slot) == plain_report(book, slots[..at + 1])
+  }
+}
+
+test "any noise is reported as the plain receiver says" (tones: ToneCount, seed: u64) {
+  var rng = random.new(seed)
+  book = random_sender(edit rng, tones)
+  var wire =
+    Wire.new(Noise { missing_chance: 0.4 * rng.float(), stray_chance: rng.float().powi(6) })
+  var heard = wire.carry_slots(tones, random_traffic(edit rng, book, 3).slots)
+
+  // These whines start and stop, so that some fill all of a message's slots but a few.
+  for tone in random_lines(edit rng, tones, rng.below(tones)) {
+    for at in rng.below(heard.size / 3)..heard.size - rng.below(heard.size / 3) {
+      heard[at] |= u64(1) << tone
+    }
+  }
+
+  compare_with_plain(
+    book,
+    jam(heard, tones, 0, random_lines(edit rng, heard.size, rng.below(3 * tones))),
+  )
+}
+
+test "every message of two tones is judged as the plain receiver says" {
+  set_time_limit(120s)
+  book = Codebook.new(2, each(1, 2), 2)
+  for cells in 0..1 << 16 {
+    compare_with_plain(book, List.filled_by(8, at => u64((cells >> (2 * at)) & 3)))
+  }
+}
+
+test "the receiver refuses every tone that it doesn't have, and takes all that it has" {
+  tones = each(2..=64)
+  var receiver = Receiver.new(Codebook.new(tones, tones, 1))
+  expect receiver.hear(low_bits(tones)) is none
+  for tone in tones..64 { expect receiver.hear(u64(1) << tone) fails :unknown_tone(1) }
+}

@@ -53,27 +53,62 @@ pub fn Wire.carry(edit self, sent: Grid) -> Grid {
 
   whines = @noise.whines()
   var heard = sent
-  for slot, word in sent.slots() { heard.set_slot(slot, @carry_slot(sent.tones, whines, word)) }
+  for slot, word in sent.slots() {
+    invariant heard.tones == sent.tones
+    invariant @slots_passed == start + slot and identical(@noise, old @noise)
+    invariant every done in 0..slot {
+      @noise.may_give(heard.slots()[done], sent.slots()[done], sent.tones, start + done)
+    }
+
+    heard.set_slot(slot, @carry_slot(sent.tones, whines, word))
+  }
+
   heard
 }
 
 // Returns what a receiver hears when this run of slots is sent next. It may have any length.
 pub fn Wire.carry_slots(edit self, tones: ToneCount, sent: [u64]) -> List<u64> fails SlotError {
+  spec start = old @slots_passed
+
+  claim succeeds == every word in sent { word < 1 << tones }
+  claim if fails { identical(self, old self) }
+  claim if succeeds {
+    @slots_passed == start + sent.size
+      and identical(@noise, old @noise)
+      and result.size == sent.size
+      and every slot, heard in result { @noise.may_give(heard, sent[slot], tones, start + slot) }
+  }
+
   if sent.find_where(word => word > low_bits(tones)) is some(slot) { fail :unknown_tone(slot) }
 
   whines = @noise.whines()
   var heard = List<u64>()
-  for word in sent { heard.push(@carry_slot(tones, whines, word)) }
+  for slot, word in sent {
+    invariant heard.size == slot
+    invariant @slots_passed == start + slot and identical(@noise, old @noise)
+    invariant every done in 0..slot {
+      @noise.may_give(heard[done], sent[done], tones, start + done)
+    }
+
+    heard.push(@carry_slot(tones, whines, word))
+  }
+
   heard
 }
 
 // Every slot goes through here, so it doesn't matter how they're split into runs and frames.
 inline fn Wire.carry_slot(edit self, tones: ToneCount, whines: u64, sent: u64) -> u64 {
+  proved require sent <= low_bits(tones), @noise.has_whines(whines)
+  claim @slots_passed == old @slots_passed + 1 and identical(@noise, old @noise)
+  claim @noise.may_give(result, sent, tones, old @slots_passed)
+
   var heard = sent
 
   // A click hides its slot's hiss, which is drawn all the same.
   if @noise.missing_chance > 0.0 or @noise.stray_chance > 0.0 {
     for tone in 0..tones {
+      invariant heard <= low_bits(tones)
+
       chance = if has_bit(sent, tone) { @noise.missing_chance } else { @noise.stray_chance }
       heard ^= u64(@rng.chance(chance)) << tone
     }
@@ -82,6 +117,23 @@ inline fn Wire.carry_slot(edit self, tones: ToneCount, whines: u64, sent: u64) -
   is_click = @noise.dimmers.any(dimmer => dimmer.is_clicking(@slots_passed))
   @slots_passed += 1
   if is_click { low_bits(tones) } else { heard | (whines & low_bits(tones)) }
+}
+
+// A drowned tone is always heard, and without hiss no other tone changes.
+spec fn Noise.may_give(self, heard: u64, sent: u64, tones: ToneCount, time: Int) -> Bool {
+  heard <= low_bits(tones) and every tone in 0..tones {
+    if @drowns(tone, time) {
+      has_bit(heard, tone)
+    } else {
+      @missing_chance != 0.0 or @stray_chance != 0.0 or has_bit(heard, tone) == has_bit(sent, tone)
+    }
+  }
+}
+
+spec fn Noise.has_whines(self, whines: u64) -> Bool {
+  every tone in 0..max_tones {
+    has_bit(whines, tone) == any charger in @chargers { charger.tone == tone }
+  }
 }
 
 // Time is counted in slots, from the wire's first.
@@ -96,9 +148,7 @@ spec fn Dimmer.clicks_at(self, time: Int) -> Bool {
 
 // Returns a bit for each tone that a charger drowns.
 fn Noise.whines(self) -> u64 {
-  claim every tone in 0..max_tones {
-    has_bit(result, tone) == any charger in @chargers { charger.tone == tone }
-  }
+  claim @has_whines(result)
 
   var whines: u64 = 0
   for done, charger in @chargers {

@@ -6,7 +6,7 @@ pub module
 import ./codewords { Codewords, slots_apart, uses_each_tone_once }
 import ./fit { count_faults, count_missing, count_stray, faults_are_missing_or_stray }
 import ./grid
-import ./marker { frame_start, marker_slot, message_size }
+import ./marker { frame_start, is_in_message, marker_slot, message_size }
 import ./receiver
 import ./scoring { Scorer }
 import ./search
@@ -192,9 +192,19 @@ pub fn Codebook.encode(self, command: Size) -> Grid {
 // every tone twice, a silent slot and the codeword.
 pub fn Codebook.message(self, command: Size) -> List<u64> {
   require command < @commands()
+  claim result.size == 3 * @tones() + 2
+  claim every at, slot in result {
+    every tone in 0..64 {
+      grid.has_bit(slot, tone) == is_in_message(@codeword(command), tone, at)
+    }
+  }
 
   var slots = List.filled(message_size(@tones()), u64(0))
   for tone in 0..@tones() {
+    invariant every at, slot in slots {
+      slot == if 1 <= at <= 2 * tone { u64(1) << ((at - 1) / 2) } else { 0 }
+    }
+
     slots[marker_slot(tone)] = u64(1) << tone
     slots[marker_slot(tone) + 1] = u64(1) << tone
   }

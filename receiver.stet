@@ -1,7 +1,8 @@
 // Listens to a wire a slot at a time, and reports the messages on it.
+import ./fit { faults_are_missing_or_stray }
 import ./grid { Grid, Jamming, SlotError, low_bits }
-import ./mains { Codebook, Interference }
-import ./marker { frame_start, has_marker, message_size }
+import ./mains { Codebook, Interference, Reception }
+import ./marker { frame_start, has_marker, message_size, shows_marker }
 
 // `first_slot` is the number of the message's first slot. Clicks are numbered from the start of its
 // frame, which is the slots that hold the codeword.
@@ -23,13 +24,42 @@ Report is Shown {
 }
 
 // `latest` has the last slots that were heard, oldest first, and no more than a message has.
-pub type Receiver { book: Codebook, latest: List<u64> = [], slots_heard: Int = 0 }
+pub type Receiver {
+  internal readonly book: Codebook,
+  internal readonly latest: List<u64> = [],
+  internal readonly slots_heard: Int = 0,
+}
+  claim @latest.size == min(@slots_heard, 3 * @book.tones() + 2)
+  claim every slot in @latest { slot <= low_bits(@book.tones()) }
 
-pub fn Receiver.new(take book: Codebook) -> Receiver { Receiver { book } }
+pub fn Receiver.new(take book: Codebook) -> Receiver {
+  claim identical(result.book, book) and result.slots_heard == 0
+
+  Receiver { book }
+}
 
 // Takes the next slot, with bit t set if tone t was heard. Reports the message that ends with it,
 // if there is one.
 pub fn Receiver.hear(edit self, slot: u64) -> Report? fails SlotError {
+  spec n = (old @book).tones()
+
+  claim succeeds == (slot < 1 << n)
+  claim if fails { identical(self, old self) }
+  claim if succeeds {
+    identical(@book, old @book)
+      and @slots_heard == old @slots_heard + 1
+      and @latest == (old @latest + [slot])[old @latest.size + 1 - @latest.size..]
+  }
+
+  claim if succeeds {
+    (result is not none) == (@slots_heard >= 3 * n + 2 and shows_marker(@latest, n))
+  }
+
+  claim if succeeds and result is some(report) {
+    Grid.of_slots(@latest[2 * n + 2..]) returns frame
+      and is_verdict(report, @book, frame, @slots_heard - (3 * n + 2))
+  }
+
   tones = @book.tones()
   if slot > low_bits(tones) { fail :unknown_tone(@slots_heard) }
 
@@ -44,7 +74,16 @@ pub fn Receiver.hear(edit self, slot: u64) -> Report? fails SlotError {
 }
 
 fn judge(book: Codebook, frame: Grid, first_slot: Int) -> Report {
-  match book.decode(frame) {
+  require frame.tones == book.tones()
+  claim never panics
+  claim is_verdict(result, book, frame, first_slot)
+
+  decoded = book.decode(frame)
+  proof if decoded is :exact(got) | :nearest(got) {
+    faults_are_missing_or_stray(book.codeword(got.command), frame)
+  }
+
+  match decoded {
     :exact(got) | :nearest(got) if is_trusted(book, got.interference) =>
       :delivered(Delivery { first_slot, command: got.command, interference: got.interference })
     :exact(got) | :nearest(got) => :garbled(Loss { first_slot, jamming: got.interference.jamming })
@@ -57,4 +96,24 @@ fn judge(book: Codebook, frame: Grid, first_slot: Int) -> Report {
 fn is_trusted(book: Codebook, interference: Interference) -> Bool {
   damage = interference.jamming.count() + interference.missing + interference.stray
   damage < book.distance() and damage < book.tones()
+}
+
+// A frame is delivered as the command that fits it best, if its damage is light enough.
+pub spec fn is_verdict(report: Report, book: Codebook, frame: Grid, first_slot: Int) -> Bool {
+  match report {
+    :delivered(got) => got.first_slot == first_slot
+      and book.is_reception(
+        Reception { command: got.command, interference: got.interference },
+        frame,
+      )
+      and is_deliverable(book, got.command, frame)
+    :garbled(lost) => lost.first_slot == first_slot
+      and lost.jamming == frame.jamming()
+      and every command in 0..book.commands() { not is_deliverable(book, command, frame) }
+  }
+}
+
+pub spec fn is_deliverable(book: Codebook, command: Int, frame: Grid) -> Bool {
+  book.fits_best(command, frame)
+    and frame.jamming().count() + book.faults(command, frame) < min(book.distance(), book.tones())
 }

@@ -1,7 +1,7 @@
 // Why the masks in Grid.jamming say what the cells do.
 part of grid
 
-proof fn full_word(word: u64, tones: ToneCount) {
+pub proof fn full_word(word: u64, tones: ToneCount) {
   require word <= low_bits(tones)
   claim (word == low_bits(tones)) == every tone in 0..tones { has_bit(word, tone) }
 

@@ -3,12 +3,14 @@
 import ./codewords { slots_apart, uses_each_tone_once }
 import ./fit {
   count_faults, is_fault, is_jammed, jammed_cells_are_heard, no_faults, ones_are_bits,
-  wholly_jammed_is_near, no_tone_repeats, slot_of, without, clearing_a_bit,
+  wholly_jammed_is_near, no_tone_repeats, slot_of, without, clearing_a_bit, scores_keep_apart,
 }
-import ./grid { Grid, Jamming, ToneCount, has_bit }
-import ./mains { Codebook, Decoded }
+import ./grid { Grid, Jamming, ToneCount, has_bit, low_bits }
+import ./mains { Codebook, Decoded, Receiver, Report, SlotError }
+import ./marker { is_heard, is_in_message, is_marked, is_usable, shows_marker }
+import ./receiver { is_verdict }
 
-part proofs/jamming
+part proofs/jamming, proofs/listening
 
 // Rules 1 and 2.
 pub proof fn codewords_keep_both_rules(book: Codebook, command: Size, other: Size) {
@@ -124,4 +126,130 @@ pub proof fn a_report_is_true(book: Codebook, heard: Grid, tone: Size, slot: Siz
   if decoded is :exact(got) {
     no_faults(book.codeword(got.command), heard, heard.jamming())
   }
+}
+
+// A message that began before the receiver started has a first slot below 0.
+pub data Sending { first_slot: Int, command: Size }
+
+// What happened on a wire. `clicks` says, for each slot that's heard, whether it had one.
+pub data Scene { sender: Codebook, sendings: List<Sending>, whines: u64, clicks: List<Bool> }
+
+// Whole messages were sent without overlapping, and nothing is wrong but the whines and clicks.
+pub spec fn Scene.gives(self, heard: [u64]) -> Bool {
+  n = @sender.tones()
+  @clicks.size == heard.size
+    and (every sent in @sendings { sent.command < @sender.commands() })
+    and (every one in @sendings {
+      every other in @sendings {
+        one == other or (one.first_slot - other.first_slot).abs() >= 3 * n + 2
+      }
+    })
+    and every at, slot in heard {
+      slot <= low_bits(n) and every tone in 0..n {
+        has_bit(slot, tone)
+          == (has_bit(@whines, tone)
+            or @clicks[at]
+            or any sent in @sendings { @puts(sent, tone, at) })
+      }
+    }
+}
+
+pub spec fn Scene.puts(self, sent: Sending, tone: Int, at: Int) -> Bool {
+  sent.command < @sender.commands()
+    and is_in_message(@sender.codeword(sent.command), tone, at - sent.first_slot)
+}
+
+// The sender has the receiver's codebook, and perhaps more commands.
+pub spec fn has_added_to(sender: Codebook, book: Codebook) -> Bool {
+  sender.tones() == book.tones()
+    and sender.distance() == book.distance()
+    and sender.commands() >= book.commands()
+    and every command in 0..book.commands() { sender.codeword(command) == book.codeword(command) }
+}
+
+// Rule 9: the report is of a message that began at that slot, and names no other command.
+pub spec fn Scene.has_sent(self, report: Report) -> Bool {
+  any sent in @sendings {
+    match report {
+      :delivered(got) => got.first_slot == sent.first_slot and got.command == sent.command
+      :garbled(lost) => lost.first_slot == sent.first_slot
+    }
+  }
+}
+
+// Rule 10's conditions: all of the message is heard, the receiver has its command, and its jamming
+// is light.
+pub spec fn Scene.is_promised(self, sent: Sending, book: Codebook) -> Bool {
+  end = sent.first_slot + 3 * book.tones() + 2
+  0 <= sent.first_slot
+    and end <= @clicks.size
+    and sent.command < book.commands()
+    and @whines.count_ones() + count_clicks(@clicks[sent.first_slot..end])
+      <= min(book.distance() - 1, book.tones() - 2)
+}
+
+pub spec fn count_clicks(clicks: [Bool]) -> Int { clicks.count(is_click => is_click) }
+
+pub spec fn delivers(report: Report?, sent: Sending) -> Bool {
+  report is some(:delivered(got))
+    and got.first_slot == sent.first_slot
+    and got.command == sent.command
+}
+
+// Gives a new receiver these slots, and returns its answer to each.
+pub fn listen(book: Codebook, scene: Scene, heard: [u64]) -> List<Report?> fails SlotError {
+  proved require has_added_to(scene.sender, book), scene.gives(heard)
+
+  spec size = 3 * book.tones() + 2
+
+  claim succeeds and result.size == heard.size
+
+  // Rule 9.
+  claim succeeds and every answer in result {
+    if answer is some(report) { scene.has_sent(report) }
+  }
+
+  // Rule 10: the message is delivered at its last slot, and at no other.
+  claim succeeds and every sent in scene.sendings {
+    if scene.is_promised(sent, book) {
+      every at, answer in result { delivers(answer, sent) == (at + 1 == sent.first_slot + size) }
+    }
+  }
+
+  var receiver = Receiver.new(book), answers = List<Report?>()
+  for at, slot in heard {
+    invariant identical(receiver.book, book) and receiver.slots_heard == at and answers.size == at
+    invariant receiver.latest == heard[max(at - size, 0)..at]
+    invariant every done, answer in answers { is_right(answer, book, scene, done + 1 - size) }
+
+    answer = receiver.hear(slot)
+    proof if at + 1 >= size {
+      answer_is_right(answer, book, scene, heard, at + 1 - size, receiver.latest)
+    }
+
+    answers.push(answer)
+  }
+
+  answers
+}
+
+// The claims above would mean nothing if no scene gave a real message, so here is one that does.
+pub fn listen_on_a_quiet_wire(book: Codebook, command: Size) -> List<Report?> fails SlotError {
+  require command < book.commands()
+  claim succeeds
+    and result.size == 3 * book.tones() + 2
+    and delivers(result[result.size - 1], Sending { first_slot: 0, command })
+
+  heard = book.message(command)
+  sent = Sending { first_slot: 0, command }
+  scene = Scene {
+    sender: book,
+    sendings: [sent],
+    whines: 0,
+    clicks: List.filled(heard.size, false),
+  }
+
+  proof every_slot_fits(heard, book.tones())
+  prove scene.is_promised(scene.sendings[0], book)
+  listen(book, scene, heard)
 }

@@ -1,0 +1,276 @@
+// Why a receiver keeps rules 9 and 10.
+part of proved
+
+// Both rules, for the answer about the slots from `start` on.
+spec fn is_right(answer: Report?, book: Codebook, scene: Scene, start: Int) -> Bool {
+  (if answer is some(report) { scene.has_sent(report) } else { true })
+    and (if answer is some(:delivered(got)) { got.first_slot == start } else { true })
+    and every sent in scene.sendings {
+      if sent.first_slot == start and scene.is_promised(sent, book) { delivers(answer, sent) }
+    }
+}
+
+proof fn answer_is_right(
+  answer: Report?,
+  book: Codebook,
+  scene: Scene,
+  heard: [u64],
+  start: Int,
+  slots: [u64],
+) {
+  require has_added_to(scene.sender, book), scene.gives(heard)
+  require 0 <= start, start + 3 * book.tones() + 2 <= heard.size
+  require slots == heard[start..start + 3 * book.tones() + 2]
+  require (answer is not none) == shows_marker(slots, book.tones())
+  require if answer is some(report) {
+    Grid.of_slots(slots[2 * book.tones() + 2..]) returns frame
+      and is_verdict(report, book, frame, start)
+  }
+
+  claim is_right(answer, book, scene, start)
+
+  spec n = book.tones()
+  spec clicks = scene.clicks[start..start + slots.size]
+  if answer is not none { marker_starts_a_message(scene, heard, start, slots) }
+  if scene.sendings.first_where(each => each.first_slot == start) is some(sent) {
+    spec word = scene.sender.codeword(sent.command)
+    message_is_alone(scene, heard, sent, slots, clicks)
+    if scene.is_promised(sent, book) {
+      light_jamming_leaves_the_marker(slots, word, scene.whines, clicks)
+    }
+
+    if answer is some(report) and Grid.of_slots(slots[2 * n + 2..]) returns frame {
+      spec jamming = Jamming { tones: scene.whines, slots: click_mask(clicks[2 * n + 2..]) }
+      frame_is_jammed_word(slots, word, scene.whines, clicks, frame, jamming)
+      sent_has_no_faults(word, frame, jamming)
+      if report is :delivered(got) {
+        only_the_sent_is_near(scene.sender, sent.command, got.command, frame)
+      }
+
+      if scene.is_promised(sent, book) {
+        prove count_clicks(clicks[2 * n + 2..]) <= count_clicks(clicks)
+        sent_fits_best(book, sent.command, frame, jamming)
+        no_more_jamming_shows(word, frame, jamming)
+      }
+    }
+  }
+}
+
+// A marked tone isn't a whine or a click, so it was sent twice running, and only a marker does
+// that.
+proof fn marker_starts_a_message(scene: Scene, heard: [u64], start: Int, slots: [u64]) {
+  require scene.gives(heard), 0 <= start, start + 3 * scene.sender.tones() + 2 <= heard.size
+  require slots == heard[start..start + 3 * scene.sender.tones() + 2]
+  require shows_marker(slots, scene.sender.tones())
+  claim any sent in scene.sendings { sent.first_slot == start }
+
+  spec n = scene.sender.tones()
+  count_range(range_list(0, n), tone => is_marked(slots, n, tone))
+  prove every tone in 0..n {
+    if is_marked(slots, n, tone) {
+      any sent in scene.sendings { sent.first_slot == start }
+    }
+  } by {
+    spec at = start + 2 * tone + 1
+    prove not has_bit(scene.whines, tone)
+    prove not scene.clicks[at]
+    prove not scene.clicks[at + 1]
+    prove has_bit(heard[at], tone) and has_bit(heard[at + 1], tone)
+    if scene.sendings.first_where(each => scene.puts(each, tone, at)) is some(one)
+        and scene.sendings.first_where(each => scene.puts(each, tone, at + 1)) is some(other) {
+      prove one == other
+      no_tone_repeats(scene.sender.codeword(one.command), n)
+      prove one.first_slot == start
+    }
+  }
+}
+
+spec fn is_message_under(slots: [u64], word: [u8], whines: u64, clicks: [Bool]) -> Bool {
+  2 <= word.size <= 64
+    and uses_each_tone_once(word, word.size)
+    and slots.size == 3 * word.size + 2
+    and clicks.size == slots.size
+    and every at in 0..slots.size {
+      every tone in 0..word.size {
+        is_heard(slots, tone, at)
+          == (has_bit(whines, tone) or clicks[at] or is_in_message(word, tone, at))
+      }
+    }
+}
+
+proof fn message_is_alone(scene: Scene, heard: [u64], sent: Sending, slots: [u64], clicks: [Bool]) {
+  spec end = sent.first_slot + 3 * scene.sender.tones() + 2
+
+  require scene.gives(heard), scene.sendings.has(sent), 0 <= sent.first_slot, end <= heard.size
+  require slots == heard[sent.first_slot..end], clicks == scene.clicks[sent.first_slot..end]
+
+  claim is_message_under(slots, scene.sender.codeword(sent.command), scene.whines, clicks)
+
+  prove every at in sent.first_slot..end {
+    every tone in 0..scene.sender.tones() {
+      (any each in scene.sendings { scene.puts(each, tone, at) }) == scene.puts(sent, tone, at)
+    }
+  }
+}
+
+spec fn click_mask(clicks: [Bool]) -> u64 {
+  require clicks.size <= 64
+  claim every slot in 0..64 {
+    has_bit(result, slot) == (slot < clicks.size and clicks[slot])
+  }
+
+  claim result.count_ones() == count_clicks(clicks)
+
+  is_click = clicks.last() else return 0
+  click_mask(clicks[..clicks.size - 1]) | (u64(is_click) << (clicks.size - 1))
+}
+
+proof fn frame_is_jammed_word(
+  slots: [u64],
+  word: [u8],
+  whines: u64,
+  clicks: [Bool],
+  frame: Grid,
+  jamming: Jamming,
+) {
+  require is_message_under(slots, word, whines, clicks)
+  require frame.tones == word.size, frame.slots() == slots[2 * word.size + 2..]
+  require jamming.tones == whines
+  require every slot in 0..word.size {
+    has_bit(jamming.slots, slot) == clicks[2 * word.size + 2 + slot]
+  }
+
+  claim is_word_under(word, frame, jamming)
+
+  prove every tone in 0..word.size {
+    every slot in 0..word.size {
+      frame.has(tone, slot) == is_heard(slots, tone, 2 * word.size + 2 + slot)
+    }
+  }
+}
+
+// The sent codeword has no faults, so any other of the sender's is at least the distance away.
+proof fn only_the_sent_is_near(sender: Codebook, sent: Size, other: Size, frame: Grid) {
+  require frame.tones == sender.tones(), sent < sender.commands(), other < sender.commands()
+  require sender.faults(sent, frame) == 0
+  claim other == sent or frame.jamming().count() + sender.faults(other, frame) >= sender.distance()
+
+  codewords_keep_both_rules(sender, sent, other)
+  scores_keep_apart(sender.codeword(sent), sender.codeword(other), frame, frame.jamming())
+}
+
+// It takes all the other lines to fill one that isn't jammed.
+proof fn no_more_jamming_shows(word: [u8], frame: Grid, jamming: Jamming) {
+  require is_word_under(word, frame, jamming), jamming.count() <= frame.tones - 2
+  claim frame.jamming().count() <= jamming.count()
+
+  prove every tone in 0..frame.tones {
+    if frame.is_full_row(tone) { has_bit(jamming.tones, tone) }
+  } by {
+    if not has_bit(jamming.tones, tone) {
+      row_filled_by_clicks(word, frame, jamming, tone)
+      nearly_full_mask(jamming.slots, slot_of(word, tone, frame.tones), frame.tones)
+    }
+  }
+
+  prove every slot in 0..frame.tones {
+    if frame.is_full_column(slot) { has_bit(jamming.slots, slot) }
+  } by {
+    if not has_bit(jamming.slots, slot) { nearly_full_mask(jamming.tones, word[slot], frame.tones) }
+  }
+
+  fewer_bits(frame.jamming().tones, jamming.tones)
+  fewer_bits(frame.jamming().slots, jamming.slots)
+}
+
+proof fn fewer_bits(part: u64, whole: u64) {
+  require every bit in 0..64 {
+    if has_bit(part, bit) { has_bit(whole, bit) }
+  }
+
+  claim part.count_ones() <= whole.count_ones()
+
+  ones_are_bits(part, 64)
+  ones_are_bits(whole, 64)
+}
+
+// Every usable tone is marked, and each whine or click makes at most one tone unusable.
+proof fn light_jamming_leaves_the_marker(slots: [u64], word: [u8], whines: u64, clicks: [Bool]) {
+  require is_message_under(slots, word, whines, clicks)
+  require whines.count_ones() + count_clicks(clicks) <= word.size - 2
+  claim shows_marker(slots, word.size)
+
+  spec n = word.size
+  count_same(range_list(0, n), tone => is_usable(slots, n, tone), tone => is_marked(slots, n, tone))
+  prove every tone in 0..n {
+    has_bit(whines, tone)
+      or clicks[2 * tone + 1]
+      or clicks[2 * tone + 2]
+      or is_usable(slots, n, tone)
+  } by {
+    clear_tone_is_usable(slots, word, whines, clicks, tone)
+  }
+
+  each_line_takes_one_tone(slots, n, whines, clicks, n)
+  prove count_clicks(clicks[..2 * n + 1]) <= count_clicks(clicks)
+}
+
+proof fn clear_tone_is_usable(slots: [u64], word: [u8], whines: u64, clicks: [Bool], tone: Int) {
+  require is_message_under(slots, word, whines, clicks), 0 <= tone < word.size
+  require whines.count_ones() + count_clicks(clicks) <= word.size - 2
+  claim has_bit(whines, tone)
+    or clicks[2 * tone + 1]
+    or clicks[2 * tone + 2]
+    or is_usable(slots, word.size, tone)
+
+  spec n = word.size
+  if not has_bit(whines, tone) and every at in 0..slots.size { is_heard(slots, tone, at) } {
+    nearly_all_click(clicks, 2 * tone + 1, 2 * n + 2)
+    prove count_clicks(clicks[..2 * n + 2]) <= count_clicks(clicks)
+  }
+
+  if every other in 0..n { other == tone or has_bit(whines, other) } {
+    nearly_full_mask(whines, tone, n)
+  }
+}
+
+proof fn nearly_all_click(clicks: [Bool], gap: Int, end: Int) {
+  require 0 <= end <= clicks.size, gap >= 0
+  require every at in 0..end { at == gap or at == gap + 1 or clicks[at] }
+  claim count_clicks(clicks[..end]) >= end - Int(gap < end) - Int(gap + 1 < end)
+
+  if end > 0 { nearly_all_click(clicks, gap, end - 1) }
+}
+
+proof fn each_line_takes_one_tone(slots: [u64], n: Int, whines: u64, clicks: [Bool], end: Int) {
+  require 0 <= end <= 64, 2 * end + 1 <= clicks.size
+  require every tone in 0..end {
+    has_bit(whines, tone)
+      or clicks[2 * tone + 1]
+      or clicks[2 * tone + 2]
+      or is_usable(slots, n, tone)
+  }
+
+  claim range_list(0, end).count(tone => is_usable(slots, n, tone))
+    >= end - whines.count_ones() - count_clicks(clicks[..2 * end + 1])
+
+  if end > 0 {
+    clearing_a_bit(whines, end - 1)
+    each_line_takes_one_tone(slots, n, without(whines, end - 1), clicks, end - 1)
+    prove count_clicks(clicks[..2 * end])
+      == count_clicks(clicks[..2 * end - 1]) + Int(clicks[2 * end - 1])
+  }
+}
+
+proof fn every_slot_fits(slots: [u64], tones: ToneCount) {
+  require every slot in slots {
+    every tone in tones..64 { not has_bit(slot, tone) }
+  }
+
+  claim every slot in slots { slot <= low_bits(tones) } by { slot_fits(slot, tones) }
+}
+
+proof fn slot_fits(slot: u64, tones: ToneCount) {
+  claim slot <= low_bits(tones)
+    or any tone in 0..64 { tone >= tones and has_bit(slot, tone) } by bits
+}

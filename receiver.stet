@@ -1,4 +1,5 @@
 // Listens to a wire a slot at a time, and reports the messages on it.
+import cost
 import ./fit { faults_are_missing_or_stray }
 import ./grid { Grid, Jamming, SlotError, low_bits }
 import ./mains { Codebook, Interference, Reception }
@@ -59,6 +60,9 @@ pub fn Receiver.hear(edit self, slot: u64) -> Report? fails SlotError {
     Grid.of_slots(@latest[2 * n + 2..]) returns frame
       and is_verdict(report, @book, frame, @slots_heard - (3 * n + 2))
   }
+
+  // Where no marker is found, the work depends only on the tones.
+  claim if succeeds and result is none { cost.steps() <= 10 * n + 20 }
 
   tones = @book.tones()
   if slot > low_bits(tones) { fail :unknown_tone(@slots_heard) }

@@ -220,6 +220,8 @@ pub fn listen(book: Codebook, scene: Scene, heard: [u64]) -> List<Report?> fails
   for at, slot in heard {
     invariant identical(receiver.book, book) and receiver.slots_heard == at and answers.size == at
     invariant receiver.latest == heard[max(at - size, 0)..at]
+
+    // Each answer is about the message that would end at its slot, and keeps both rules.
     invariant every done, answer in answers { is_right(answer, book, scene, done + 1 - size) }
 
     answer = receiver.hear(slot)
@@ -250,6 +252,5 @@ pub fn listen_on_a_quiet_wire(book: Codebook, command: Size) -> List<Report?> fa
   }
 
   proof every_slot_fits(heard, book.tones())
-  prove scene.is_promised(scene.sendings[0], book)
   listen(book, scene, heard)
 }

@@ -54,7 +54,6 @@ pub fn Wire.carry(edit self, sent: Grid) -> Grid {
   whines = @noise.whines()
   var heard = sent
   for slot, word in sent.slots() {
-    invariant heard.tones == sent.tones
     invariant @slots_passed == start + slot and identical(@noise, old @noise)
     invariant every done in 0..slot {
       @noise.may_give(heard.slots()[done], sent.slots()[done], sent.tones, start + done)
@@ -84,8 +83,6 @@ pub fn Wire.carry_slots(edit self, tones: ToneCount, sent: [u64]) -> List<u64> f
   whines = @noise.whines()
   var heard = List<u64>()
   for slot, word in sent {
-    invariant heard.size == slot
-    invariant @slots_passed == start + slot and identical(@noise, old @noise)
     invariant every done in 0..slot {
       @noise.may_give(heard[done], sent[done], tones, start + done)
     }
@@ -151,13 +148,7 @@ fn Noise.whines(self) -> u64 {
   claim @has_whines(result)
 
   var whines: u64 = 0
-  for done, charger in @chargers {
-    invariant every tone in 0..max_tones {
-      has_bit(whines, tone) == any each in @chargers[..done] { each.tone == tone }
-    }
-
-    whines |= u64(1) << charger.tone
-  }
+  for charger in @chargers { whines |= u64(1) << charger.tone }
 
   whines
 }

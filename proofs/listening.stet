@@ -105,12 +105,6 @@ proof fn message_is_alone(scene: Scene, heard: [u64], sent: Sending, slots: [u64
   require slots == heard[sent.first_slot..end], clicks == scene.clicks[sent.first_slot..end]
 
   claim is_message_under(slots, scene.sender.codeword(sent.command), scene.whines, clicks)
-
-  prove every at in sent.first_slot..end {
-    every tone in 0..scene.sender.tones() {
-      (any each in scene.sendings { scene.puts(each, tone, at) }) == scene.puts(sent, tone, at)
-    }
-  }
 }
 
 spec fn click_mask(clicks: [Bool]) -> u64 {
@@ -141,12 +135,6 @@ proof fn frame_is_jammed_word(
   }
 
   claim is_word_under(word, frame, jamming)
-
-  prove every tone in 0..word.size {
-    every slot in 0..word.size {
-      frame.has(tone, slot) == is_heard(slots, tone, 2 * word.size + 2 + slot)
-    }
-  }
 }
 
 // The sent codeword has no faults, so any other of the sender's is at least the distance away.
@@ -226,7 +214,6 @@ proof fn clear_tone_is_usable(slots: [u64], word: [u8], whines: u64, clicks: [Bo
   spec n = word.size
   if not has_bit(whines, tone) and every at in 0..slots.size { is_heard(slots, tone, at) } {
     nearly_all_click(clicks, 2 * tone + 1, 2 * n + 2)
-    prove count_clicks(clicks[..2 * n + 2]) <= count_clicks(clicks)
   }
 
   if every other in 0..n { other == tone or has_bit(whines, other) } {

@@ -1,7 +1,7 @@
 # Notes
 
 ## Open questions
-None.
+- **Are the fakes that hiss makes rare enough?** The rule for a marker lets a few stray tones move a real message by a slot, when jamming leaves few tones usable, and the frame may then be delivered as another command. With 8 tones at distance 8, two chargers, a click in every fourth slot and a chance of 0.01 for each cell, there are about 6 fakes in 10,000 messages. README.md has more counts. The receiver follows the rule as it was given. Asking more of a marker when it has stray tones would make fakes rarer, and lose more real messages under hiss.
 
 ## Rules that always hold
 1. Every codeword uses each tone exactly once.

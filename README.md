@@ -13,8 +13,64 @@ A charger drowns one tone all the time, and a dimmer drowns every tone for an in
     ...#....    ########
     ....#...    .##.###.
 
-## Using it
-In your project, run `stet add PATH/TO/THIS/FOLDER home/mains`.
+## Listening to a wire
+In your project, run `stet add PATH/TO/THIS/FOLDER home/mains`. A switch sends a command's *message* whenever it likes, and a receiver finds it. Each slot is a u64, with bit t set if tone t is heard.
+
+```stet
+import home/mains { Charger, Codebook, Dimmer, Noise, Receiver, Wire }
+
+fn main() {
+  book = Codebook.new(tones: 8, distance: 7, commands: 56)
+  var wire = Wire.new(Noise {
+    chargers: [Charger { tone: 2 }, Charger { tone: 5 }],
+    dimmers: [Dimmer { period: 4, delay: 1 }],
+  })
+
+  sent = List.filled(5, u64(0)) + book.message(42)
+  var receiver = Receiver.new(book)
+  for slot in wire.carry_slots(book.tones(), sent) {
+    match receiver.hear(slot) {
+      none => {}
+      some(:delivered(got)) => Console.print("command {got.command} at slot {got.first_slot}")
+      some(:garbled(lost)) => Console.print("garbled at slot {lost.first_slot}: {lost.jamming}")
+    }
+  }
+}
+```
+
+That prints `command 42 at slot 5`. For a demo that draws its grids and then listens, run `stet build demo/main.stet -o tmp/demo && tmp/demo`.
+
+| Call | What it does |
+|-|-|
+| `book.message(command)` | Gives the slots to send: a silent slot, the *marker* (every tone twice, rising), a silent slot and the codeword. Messages may follow each other at once, or after silence. |
+| `Receiver.new(book)`, `receiver.hear(slot)` | Takes one slot at a time, numbered from 0, and reports the message that ends with it, if its marker is found. |
+| `Wire.new(noise, seed)`, `wire.carry_slots(tones, slots)` | Simulate chargers, dimmers, and tones that go missing or stray at random (*hiss*). With the same seed, the slots come out the same however they're split into runs and frames. |
+
+With n tones, a message's last n slots are its *frame*. It's `:delivered` if the frame decodes to a command, and its jammed lines, missing tones and stray tones together are fewer than the distance and fewer than n. Otherwise it's `:garbled`, which shows an installer what's lost. NOTES.md has the rule for finding a marker. `hear` and `carry_slots` fail with `:unknown_tone` if a slot has a tone of n or above, and then change nothing.
+
+If messages are sent whole and don't overlap, and nothing is wrong but whines that last throughout and clicks:
+- **However heavy that jamming is, every report is of a message that began at that slot, and never names another command,** even if the sender has added commands that you lack.
+- A message that you hear from its start, for a command that you have, is delivered once if the whines and its clicks together are fewer than the distance and at most n − 2.
+
+### The price and the limits
+- **A message takes 3n + 2 slots,** where a frame takes n. With 8 tones that's 26 in place of 8. A click in any of them counts against the promise of delivery.
+- **Jamming can hide every marker,** and then nothing is reported, not even as garbled. A click in every second slot does that, and so do whines on all tones but one.
+- **Hiss can still fake a message,** mostly by making a real one seem to start at another slot, usually one early or late, where it may read as another command. That's likelier with few tones, or when jamming leaves few of them usable. If a false command would be costly, look at the delivery's `interference` before you act.
+- Neither promise covers messages that overlap or are cut short, or a whine that starts or stops while you listen.
+
+These counts are from bench/hiss.stet, for 100,000 messages under two chargers and a click in every fourth slot. Hiss is each cell's chance of going missing or stray. A fake is a delivery with the wrong slot or command.
+
+| Tones | Distance | Hiss | Delivered | Fakes | Fakes on a wire that's idle for as long |
+|-:|-:|-:|-:|-:|-:|
+| 8 | 8 | 0.01 | 99,836 | 62 | 0 |
+| 8 | 8 | 0.05 | 87,060 | 1,086 | 13 |
+| 8 | 7 | 0.01 | 99,280 | 15 | 0 |
+| 8 | 7 | 0.05 | 71,218 | 156 | 2 |
+| 16 | 15 | 0.01 | 99,996 | 1 | 0 |
+| 16 | 15 | 0.05 | 53,555 | 0 | 0 |
+
+## Codebooks and single frames
+If you know where a frame starts, you can send just the codeword.
 
 ```stet
 import home/mains { Charger, Codebook, Dimmer, Noise, Wire }
@@ -35,7 +91,7 @@ fn main() {
 }
 ```
 
-That prints `command 42: whine on tones 2, 5; clicks in slots 1, 5`. For a demo that draws its grids, run `stet build demo/main.stet -o tmp/demo && tmp/demo`.
+That prints `command 42: whine on tones 2, 5; clicks in slots 1, 5`.
 
 | Call | What it does |
 |-|-|
@@ -45,11 +101,11 @@ That prints `command 42: whine on tones 2, 5; clicks in slots 1, 5`. For a demo 
 | `book.codeword(command)`, `book.encode(command)` | Give the tone for each slot, or the same as a `Grid`. |
 | `Grid.of_slots(words)` | Takes your detector's output: a u64 for each slot, with bit t set if tone t was heard. |
 | `book.decode(grid)` | Leaves out the full rows and columns, and finds the codeword that differs from the rest of the grid in the fewest cells. |
-| `Wire.new(noise, seed)`, `wire.carry(grid)` | Simulate chargers, dimmers, and tones that go missing or stray at random. |
+| `wire.carry(grid)` | Carries one frame over the simulated wire. |
 
-`decode` says `:exact` if the grid is one codeword plus jamming. It says `:nearest` if tones are also missing or stray, and counts them. **Noise on an idle wire can give `:nearest` too,** so decide how many you'll accept before you act on it. **An idle wire can even give `:exact`,** if as many lines are jammed as there are tones, because they can cover a whole codeword. The report then shows at least `tones - 1` jammed lines, so check `jamming.count()` if a false command would be costly. A tie is `:undecodable`. Finding where a frame starts is your receiver's job. A command or a grid that doesn't fit the codebook is a caller's mistake, and panics.
+`decode` says `:exact` if the grid is one codeword plus jamming. It says `:nearest` if tones are also missing or stray, and counts them. **Noise on an idle wire can give `:nearest` too,** so decide how many you'll accept before you act on it. **An idle wire can even give `:exact`,** if as many lines are jammed as there are tones, because they can cover a whole codeword. The report then shows at least `tones - 1` jammed lines, so check `jamming.count()` if a false command would be costly. A tie is `:undecodable`. `decode` has to be given the right slots, since a frame that's read a slot late may match another command exactly. A command or a grid that doesn't fit the codebook is a caller's mistake, and panics.
 
-Both ends need the same tones and distance. With `new`, you can add commands later and the earlier codewords stay the same. But a receiver that doesn't have a new command yet may report it as the `:nearest` of its own. With `strongest`, more commands may mean another distance, and so different codewords.
+Both ends need the same tones and distance. With `new`, you can add commands later and the earlier codewords stay the same. But if a codebook doesn't have a new command yet, `decode` may report it as the `:nearest` of its own. With `strongest`, more commands may mean another distance, and so different codewords.
 
 ## How many commands fit
 | Tones | Distance n | n − 1 | n − 2 | n − 3 |
@@ -72,6 +128,8 @@ These are from bench/main.stet, on one core with AVX-512. Without AVX-512, the l
 | 17 | 4,080 | 13 ms | 120 ns | 4 µs |
 | 64 | 4,032 | 30 ms | 310 ns | 64 µs |
 
+Where no marker is found, a receiver takes about 20 ns for a slot with 8 tones, and 95 ns with 64, whatever the number of commands (bench/listening.stet). Where one is found, it also decodes a frame. It keeps its codebook and the last 3n + 2 slots.
+
 Building compares every pair, and the search may try thousands of shuffles for each codeword that it adds. So `strongest` takes from a few seconds to about a minute for 65,536 commands, depending on the tones. Nothing stops a request for millions, which can take hours.
 
 ## What's proved, and what's tested
@@ -85,26 +143,35 @@ Proved of the decoder, for every codebook and every grid with the same number of
 - The jamming that's reported is the grid's full rows and columns, apart from a line that the signal itself fills (see NOTES.md). The counts of missing and stray tones are exact, and `:exact` means that the grid is just the codeword plus that jamming.
 - With three or more tones, fewer jammed lines than tones, and nothing else wrong, the jamming that's reported is exactly what was in the frame. Past that, different jamming can make the same grid.
 
+Proved of listening, for every codebook, and for the calls that return:
+- **Both promises under "Listening to a wire" hold,** for any number of messages, and wherever the receiver starts.
+- `hear` gives a report exactly when NOTES.md says that the marker is found, and it's delivered or garbled as described above, with the right first slot and interference. That's so under any noise.
+- `hear` refuses just the slots with a tone of n or above, and then changes nothing.
+- A receiver keeps at most 3n + 2 slots. A slot that gives no report takes at most 10n + 20 steps, as Stet counts them.
+
 Proved of building and sending:
 - Each codeword uses each tone exactly once, and any two differ in at least the promised number of slots. That's checked as each codeword is added, and the check is proved to be right and to be the only way in.
 - `Codebook.of` accepts a table exactly when it isn't empty and keeps those two rules. The codebook has the tones and distance that you gave, and your codewords in your order. If it refuses a table, the fault that it names is real.
 - If `Codebook.new` succeeds, the codebook has the tones, distance and number of commands that you asked for. `strongest` gives what `new` does at the largest distance, from 2 to the number of tones, where `new` succeeds. That assumes that `new` neither panics nor runs forever.
 - `encode` sets just the codeword's cells, and `Grid.jam` fills just the jammed rows and columns. `Grid.of_slots` accepts exactly the words that fit a frame, and keeps them.
-- A wire fills the lines that its chargers and dimmers drown, and without hiss it changes nothing else.
+- `message` has just the marker's tones and the codeword's, in the slots given above.
+- In frames and in runs, a wire fills the lines that its chargers and dimmers drown, and without hiss it changes nothing else. It refuses just the runs with a tone of n or above, and then changes nothing.
 
-To check what those say, read proved.stet, fit.stet and the claims in mains.stet, grid.stet and wire.stet. The files in proofs/ are the reasons, and can be skipped.
+To check what those say, read proved.stet, fit.stet and the claims in mains.stet, receiver.stet, marker.stet, grid.stet and wire.stet. The files in proofs/ are the reasons, and can be skipped.
 
 Only tested:
 - **Both ends get the same codewords.** pinned.tests has checksums, for every number of tones and every distance, of the first codewords and of samples from all through the family that they come from. It also has 17 whole codebooks, built until the search gives up. slow/families.stet, which the gate doesn't run, builds and checks the whole of each family that comes from a finite field.
 - Adding commands leaves the earlier codewords alone.
 - That `new` succeeds and how many commands fit, which error it gives, and how long it takes.
 - A missing or stray tone uses up no more of the distance than a jammed line does. Every case is tried on six codes of up to five tones, and random ones at all sizes.
-- Which of a wire's tones go missing or stray and how often, and the wording of each description.
+- Which of a wire's tones go missing or stray and how often, and that it's the same however the slots are split.
+- Which slot an `:unknown_tone` names, and the wording of each description.
 - The shortcut answers the usual frames itself. If it didn't, decoding would only be slower.
 
-The tests also compare `decode` with a plain decoder that shares nothing with the proofs.
+The tests also compare `decode` and `hear` with plain versions that share nothing with the proofs.
 
 Checked at run time, with a panic:
 - A command or a grid fits the codebook.
+- The slots that a receiver has accepted make a frame.
 - A classical family's words keep the distance.
 - Indexes and arithmetic outside `decode` that aren't proved safe.

@@ -147,7 +147,7 @@ Proved of listening, for every codebook, and for the calls that return:
 - **Both promises under "Listening to a wire" hold,** for any number of messages, and wherever the receiver starts.
 - `hear` gives a report exactly when NOTES.md says that the marker is found, and it's delivered or garbled as described above, with the right first slot and interference. That's so under any noise.
 - `hear` refuses just the slots with a tone of n or above, and then changes nothing.
-- A receiver keeps at most 3n + 2 slots. A slot that gives no report takes at most 10n + 20 steps, as Stet counts them.
+- A receiver keeps at most 3n + 2 slots. It decodes nothing unless a marker is found.
 
 Proved of building and sending:
 - Each codeword uses each tone exactly once, and any two differ in at least the promised number of slots. That's checked as each codeword is added, and the check is proved to be right and to be the only way in.
@@ -165,6 +165,7 @@ Only tested:
 - That `new` succeeds and how many commands fit, which error it gives, and how long it takes.
 - A missing or stray tone uses up no more of the distance than a jammed line does. Every case is tried on six codes of up to five tones, and random ones at all sizes.
 - Which of a wire's tones go missing or stray and how often, and that it's the same however the slots are split.
+- A receiver's time for a slot, which test/long_listening.sh holds to a loose limit over 50 million slots. Its memory was measured by hand.
 - Which slot an `:unknown_tone` names, and the wording of each description.
 - The shortcut answers the usual frames itself. If it didn't, decoding would only be slower.
 

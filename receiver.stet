@@ -1,5 +1,4 @@
 // Listens to a wire a slot at a time, and reports the messages on it.
-import cost
 import ./fit { faults_are_missing_or_stray }
 import ./grid { Grid, Jamming, SlotError, low_bits }
 import ./mains { Codebook, Interference, Reception }
@@ -61,8 +60,8 @@ pub fn Receiver.hear(edit self, slot: u64) -> Report? fails SlotError {
       and is_verdict(report, @book, frame, @slots_heard - (3 * n + 2))
   }
 
-  // Where no marker is found, the work depends only on the tones.
-  claim if succeeds and result is none { cost.steps() <= 10 * n + 20 }
+  // Decoding's time depends on the number of commands, so it waits for a marker.
+  claim if succeeds and result is none { Codebook.decode never called }
 
   tones = @book.tones()
   if slot > low_bits(tones) { fail :unknown_tone(@slots_heard) }

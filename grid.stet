@@ -179,6 +179,16 @@ pub fn Grid.jamming(self) -> Jamming {
   Jamming { tones, slots }
 }
 
+// Finds the jamming that the other tones show, in a grid whose ignored rows have been filled.
+internal fn Grid.jamming_besides(self, ignored: u64) -> Jamming {
+  jamming = @jamming()
+  whines = jamming.tones & ~ignored
+
+  // The filled rows keep `jamming` from seeing that a tone is alone in the only clear slot.
+  is_signal = (jamming.slots ^ low_bits(@tones)).is_power_of_two() and whines.is_power_of_two()
+  Jamming { tones: if is_signal { 0 } else { whines }, slots: jamming.slots }
+}
+
 // A full row is a whine, unless it's just the one tone that was heard in the only clear slot.
 pub spec fn Grid.shows_whine(self, tone: Int) -> Bool {
   @is_full_row(tone) and not any slot in 0..@tones { @is_alone_in_column(tone, slot) }

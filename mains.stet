@@ -20,6 +20,7 @@ pub type GridError = grid.GridError
 pub type SlotError = grid.SlotError
 pub type Jamming = grid.Jamming
 pub type Receiver = receiver.Receiver
+pub type IgnoreError = receiver.IgnoreError
 pub type Report = receiver.Report
 pub type Delivery = receiver.Delivery
 pub type Loss = receiver.Loss

@@ -23,9 +23,12 @@ Report is Shown {
   }
 }
 
-// `latest` has the last slots that were heard, oldest first, and no more than a message has.
+// Bit t of `ignored` is set if tone t is ignored. `latest` has the last slots that were heard,
+// oldest first, and no more than a message has. The ignored tones are set in all of them, so the
+// marker and the decoder leave those out, as they do a whine.
 pub type Receiver {
   internal readonly book: Codebook,
+  internal readonly ignored: u64 = 0,
   internal readonly latest: List<u64> = [],
   internal readonly slots_heard: Int = 0,
 }
@@ -36,6 +39,31 @@ pub fn Receiver.new(take book: Codebook) -> Receiver {
   claim identical(result.book, book) and result.slots_heard == 0
 
   Receiver { book }
+}
+
+// no_such_tone has the first tone in the list that the codebook doesn't have.
+pub type IgnoreError = no_such_tone(Int) | too_few_left
+
+IgnoreError is Shown {
+  fn text(self) -> Text {
+    match self {
+      :no_such_tone(tone) => "tone {tone} can't be ignored, since it isn't in use"
+      :too_few_left => "a receiver needs at least two tones that it doesn't ignore"
+    }
+  }
+}
+
+// Makes a receiver that judges by the other tones, whatever is heard on these. Each of them uses up
+// one of the distance, as a whine does.
+pub fn Receiver.ignoring(take book: Codebook, tones: [Int]) -> Receiver fails IgnoreError {
+  var ignored: u64 = 0
+  for tone in tones {
+    if not (0 <= tone < book.tones()) { fail :no_such_tone(tone) }
+    ignored |= u64(1) << tone
+  }
+
+  if book.tones() - ignored.count_ones() < 2 { fail :too_few_left }
+  Receiver { book, ignored }
 }
 
 // Takes the next slot, with bit t set if tone t was heard. Reports the message that ends with it,
@@ -68,36 +96,37 @@ pub fn Receiver.hear(edit self, slot: u64) -> Report? fails SlotError {
 
   size = message_size(tones)
   if @latest.size == size { @latest.remove(0) }
-  @latest.push(slot)
+  @latest.push(slot | @ignored)
   @slots_heard += 1
 
   if @latest.size < size or not has_marker(@latest, tones) { return none }
   frame = Grid.of_slots(@latest[frame_start(tones)..]) catch _ { panic("each slot was checked") }
-  judge(@book, frame, @slots_heard - size)
+  judge(@book, @ignored, frame, @slots_heard - size)
 }
 
-fn judge(book: Codebook, frame: Grid, first_slot: Int) -> Report {
+fn judge(book: Codebook, ignored: u64, frame: Grid, first_slot: Int) -> Report {
   require frame.tones == book.tones()
   claim never panics
   claim is_verdict(result, book, frame, first_slot)
 
-  decoded = book.decode(frame)
-  proof if decoded is :exact(got) | :nearest(got) {
-    faults_are_missing_or_stray(book.codeword(got.command), frame)
+  jamming = frame.jamming_besides(ignored)
+  if book.decode(frame) is :exact(got) | :nearest(got) {
+    proof faults_are_missing_or_stray(book.codeword(got.command), frame)
+    interference = Interference { ..got.interference, jamming }
+    if is_trusted(book, ignored, interference) {
+      return :delivered(Delivery { first_slot, command: got.command, interference })
+    }
   }
 
-  match decoded {
-    :exact(got) | :nearest(got) if is_trusted(book, got.interference) =>
-      :delivered(Delivery { first_slot, command: got.command, interference: got.interference })
-    :exact(got) | :nearest(got) => :garbled(Loss { first_slot, jamming: got.interference.jamming })
-    :undecodable(jamming) => :garbled(Loss { first_slot, jamming })
-  }
+  :garbled(Loss { first_slot, jamming })
 }
 
 // Damage that reaches the distance may hide a command that the sender has added. A lone codeword's
-// distance can be over the tones, and damage that reaches those may mean that nothing was sent.
-fn is_trusted(book: Codebook, interference: Interference) -> Bool {
-  damage = interference.jamming.count() + interference.missing + interference.stray
+// distance can be over the tones, and damage that reaches those may mean that nothing was sent. An
+// ignored tone hides as much as a whine, so it counts though it isn't reported.
+fn is_trusted(book: Codebook, ignored: u64, interference: Interference) -> Bool {
+  lines = ignored.count_ones() + interference.jamming.count()
+  damage = lines + interference.missing + interference.stray
   damage < book.distance() and damage < book.tones()
 }
 

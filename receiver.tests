@@ -10,6 +10,11 @@ fn reports(book: Codebook, slots: [u64]) -> List<Report> {
   slots.filter_map(slot => receiver.hear(slot))
 }
 
+fn reports_ignoring(tones: [Int], book: Codebook, slots: [u64]) -> List<Report> {
+  var receiver = Receiver.ignoring(book, tones)
+  slots.filter_map(slot => receiver.hear(slot))
+}
+
 fn delivered(first_slot: Int, command: Size, jamming: Jamming = Jamming {}) -> Report {
   :delivered(Delivery { first_slot, command, interference: Interference { jamming } })
 }
@@ -105,4 +110,106 @@ test "a tone is a whine only if it's heard in every slot of the message" {
   gap = each(0, 3, 4, 5, 6, 9, 10, 11, 12, 13)
   heard[gap] &= ~u64(1)
   expect reports(four_commands(), heard).size == 1
+}
+
+test "a message gets through swallowed tones only if those are ignored" {
+  book = four_commands()
+  swallowed: List<u64> = [0, 0, 0, 0, 0, 4, 4, 8, 8, 0, 0, 4, 8, 0]
+  expect reports(book, swallowed).is_empty()
+  expect reports_ignoring([], book, swallowed).is_empty()
+  expect reports_ignoring([2, 3], book, swallowed).is_empty()
+
+  // The list's order and repeats don't matter.
+  tones: List<Int> = each([0, 1], [1, 0, 1])
+  for heard in [swallowed, message, message.map(slot => slot | 0b11)] {
+    expect reports_ignoring(tones, book, heard) == [delivered(0, 1)]
+  }
+}
+
+test "chargers that whine for part of a frame garble it, unless their tones are ignored" {
+  book = Codebook.new(8, 7, 56)
+  var heard = book.message(42)
+  for at in 19..=24 { heard[at] |= 0b100100 }
+  expect reports(book, heard) == [garbled()]
+  expect reports_ignoring([2, 5], book, heard) == [delivered(0, 42)]
+}
+
+test "a whine is reported only on a tone that isn't ignored" {
+  book = Codebook.new(8, 7, 56)
+  var wire = Wire.new(Noise {
+    chargers: [Charger { tone: 2 }, Charger { tone: 5 }],
+    dimmers: [Dimmer { period: 4, delay: 1 }],
+  })
+
+  heard = wire.carry_slots(8, List.filled(5, u64(0)) + book.message(42))
+  expect reports_ignoring([2], book, heard)
+    == [delivered(5, 42, Jamming { tones: 0b100000, slots: 0b01000100 })]
+}
+
+test "a slot with all of the other tones is a click, in the frame and in the marker" {
+  (book, click) = (four_commands(), u64(each(14, 15)))
+  expect reports_ignoring([0], book, with_slots(message, [11], click))
+    == [delivered(0, 1, Jamming { slots: 0b10 })]
+  expect reports_ignoring([0], book, with_slots(message, [3, 5], click)).is_empty()
+}
+
+test "only the other tones are counted as missing or stray" {
+  book = four_commands()
+  interference = Interference { jamming: Jamming {}, missing: 1, stray: 1 }
+  expect reports_ignoring([0], book, with_frame([3, 5, 8, 0])) == [delivered(0, 1)]
+  expect reports_ignoring([0], book, with_frame([0, 6, 8, 1]))
+    == [:delivered(Delivery { first_slot: 0, command: 1, interference })]
+  expect reports_ignoring([0], book, with_frame([1, 0, 1, 0])) == [garbled()]
+}
+
+test "a list to ignore is refused if it has an unknown tone, or leaves fewer than two" {
+  book = four_commands()
+  unknown = each(4, 63, 64, -1, Int.max_value())
+  expect Receiver.ignoring(book, [unknown]) fails :no_such_tone(tone) and tone == unknown
+  expect Receiver.ignoring(book, [0, 1, 2, 9, 8]) fails :no_such_tone(9)
+  expect Receiver.ignoring(book, [0, 1, 2]) fails :too_few_left
+
+  two_tones = Codebook.new(2, 2, 2)
+  expect Receiver.ignoring(two_tones, [each(0, 1)]) fails :too_few_left
+  expect reports_ignoring([], two_tones, two_tones.message(1)) == [delivered(0, 1)]
+}
+
+test "a refused list is described in words" {
+  expect "{IgnoreError.no_such_tone(9)}" == "tone 9 can't be ignored, since it isn't in use"
+  expect "{IgnoreError.too_few_left}"
+    == "a receiver needs at least two tones that it doesn't ignore"
+}
+
+test "a receiver that ignores a tone still refuses a bad slot" {
+  var receiver = Receiver.ignoring(four_commands(), [0])
+  for at, slot in message {
+    if at == 7 { expect receiver.hear(16) fails :unknown_tone(7) }
+    expect receiver.hear(slot) == if at == 13 { delivered(0, 1) } else { none }
+  }
+}
+
+test "ignored tones count against the distance, so an added command isn't taken for another" {
+  // On tones 2 and 3, command 5 is two cells from command 0, and four from the rest.
+  (sender, book) = (Codebook.new(4, 3, 12), Codebook.new(4, 3, 4))
+  expect reports_ignoring([0, 1], book, sender.message(5)) == [garbled()]
+  expect reports_ignoring([0, 1], book, sender.message(0)) == [delivered(0, 0)]
+
+  weak = Codebook.new(4, 2, 2)
+  expect reports_ignoring([0, 1], weak, weak.message(0)) == [garbled()]
+}
+
+test "ignoring a tone doesn't make a lone command out of silence" {
+  book = Codebook.new(4, 9, 1)
+  expect reports_ignoring([0], book, with_slots(book.message(0), [10, 11, 12, 13], 0))
+    == [garbled()]
+}
+
+test "a line that the signal fills isn't reported when a tone is ignored" {
+  book = four_commands()
+  expect reports_ignoring([0], book, with_frame([2, 14, 14, 14]))
+    == [garbled(Jamming { slots: 0b1110 })]
+  expect reports_ignoring([0], book, with_frame([14, 14, 14, 1]))
+    == [garbled(Jamming { slots: 0b0111 })]
+  expect reports_ignoring([0], book, with_frame([6, 6, 14, 6]))
+    == [delivered(0, 1, Jamming { tones: 0b0110 })]
 }

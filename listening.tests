@@ -40,10 +40,28 @@ fn jam(slots: [u64], tones: ToneCount, whines: u64, clicks: [Int]) -> List<u64> 
   heard
 }
 
+// Puts anything at all on these tones.
+fn scramble(edit rng: random.Rng, slots: [u64], tones: [Int]) -> List<u64> {
+  chance = rng.float()
+  slots.map(slot => (slot & ~mask_of(tones)) | mask_of(tones.filter(_ => rng.chance(chance))))
+}
+
 // Checks rules 9 and 10 of NOTES.md, for a receiver that misses the first `missed` slots.
-fn check_promises(book: Codebook, traffic: Traffic, whines: u64, clicks: [Int], missed: Size) {
-  var receiver = Receiver.new(book), delivered = List<Sending>()
-  for slot in jam(traffic.slots, book.tones(), whines, clicks)[missed..] {
+fn check_promises(
+  book: Codebook,
+  traffic: Traffic,
+  whines: u64,
+  clicks: [Int],
+  missed: Size,
+  ignored: [Int] = [],
+) {
+  var receiver = Receiver.ignoring(book, ignored), delivered = List<Sending>()
+  var rng = random.new(missed + clicks.sum())
+  for slot in scramble(
+    edit rng,
+    jam(traffic.slots, book.tones(), whines, clicks),
+    ignored,
+  )[missed..] {
     match receiver.hear(slot) {
       none => {}
       some(:delivered(got)) =>
@@ -58,7 +76,8 @@ fn check_promises(book: Codebook, traffic: Traffic, whines: u64, clicks: [Int], 
   for sent in traffic.sendings {
     if sent.first_slot < missed or sent.command >= book.commands() { continue }
     end = sent.first_slot + 3 * book.tones() + 2
-    lines = whines.count_ones() + clicks.count(at => sent.first_slot <= at < end)
+    lines =
+      (whines | mask_of(ignored)).count_ones() + clicks.count(at => sent.first_slot <= at < end)
     if lines < book.distance() and lines <= book.tones() - 2 {
       expect delivered.count(got => got == sent) == 1
     }
@@ -88,7 +107,12 @@ test "jamming never misleads, and light jamming loses nothing" (tones: ToneCount
     if is_between and rng.chance(0.3) { clicks.push(at) }
   }
 
-  check_promises(book, traffic, mask_of(whines), clicks, rng.below(size))
+  missed = rng.below(size)
+  check_promises(book, traffic, mask_of(whines), clicks, missed)
+
+  // The same holds if some of those tones are ignored, and carry anything in place of a whine.
+  ignored = whines[..rng.below(1 + min(whines.size, tones - 2))]
+  check_promises(book, traffic, mask_of(whines), clicks, missed, ignored)
 }
 
 test "every jamming of a small message keeps both promises" {
@@ -111,6 +135,28 @@ test "every jamming of a small message keeps both promises" {
   }
 }
 
+test "every jamming of a small frame keeps both promises, whichever tones are ignored" {
+  set_time_limit(120s)
+  (distance, commands) = each((2, 24), (3, 12), (4, 4))
+  (sender, book) = (Codebook.new(4, distance, commands), Codebook.new(4, distance, commands / 3))
+  var traffic = Traffic {}
+  for command in 0..commands { traffic.send(sender, command) }
+  slots = List.filled_by(traffic.slots.size, at => at)
+  for ignored in short_lists() {
+    for pattern in 0..16 {
+      clicks = slots.filter(at => ((pattern << 10) >> (at % 14)) & 1 == 1)
+      for whines in 0..16 {
+        check_promises(book, traffic, u64(whines), clicks, 0, ignored)
+      }
+    }
+  }
+}
+
+// Each set of tones that a receiver with four can ignore, apart from the empty one.
+fn short_lists() -> List<List<Int>> {
+  [[0], [1], [2], [3], [0, 1], [0, 2], [0, 3], [1, 2], [1, 3], [2, 3]]
+}
+
 test "a click in every second slot hides every marker" {
   (tones, phase) = (each(2..=64), each(0, 1))
   book = Codebook.new(tones, tones, 1)
@@ -120,9 +166,11 @@ test "a click in every second slot hides every marker" {
 }
 
 fn compare_with_plain(book: Codebook, slots: [u64]) {
-  var receiver = Receiver.new(book)
+  var receiver = Receiver.new(book), with_empty_list = Receiver.ignoring(book, [])
   for at, slot in slots {
-    expect receiver.hear(slot) == plain_report(book, slots[..at + 1])
+    expected = plain_report(book, slots[..at + 1])
+    expect receiver.hear(slot) == expected
+    expect with_empty_list.hear(slot) == expected
   }
 }
 
@@ -140,10 +188,34 @@ test "any noise is reported as the plain receiver says" (tones: ToneCount, seed:
     }
   }
 
-  compare_with_plain(
-    book,
-    jam(heard, tones, 0, random_lines(edit rng, heard.size, rng.below(3 * tones))),
-  )
+  heard = jam(heard, tones, 0, random_lines(edit rng, heard.size, rng.below(3 * tones)))
+  compare_with_plain(book, heard)
+
+  // Rule 14: the second receiver hears something else on the ignored tones.
+  ignored = random_lines(edit rng, tones, rng.below(1 + rng.below(tones - 1)))
+  var receiver = Receiver.ignoring(book, ignored), second = Receiver.ignoring(book, ignored)
+  for at, scrambled in scramble(edit rng, heard, ignored) {
+    expected = plain_report(book, heard[..at + 1], ignored)
+    expect receiver.hear(heard[at]) == expected
+    expect second.hear(scrambled) == expected
+  }
+}
+
+test "every frame of four tones is judged as the plain receiver says, whichever are ignored" {
+  set_time_limit(120s)
+  (distance, commands) = each((3, 7), (4, 4), (9, 1))
+  book = Codebook.new(4, distance, commands)
+  for ignored in short_lists() {
+    var rng = random.new(1)
+    patterns = List.filled_by(16, slot => u64(slot)).filter(slot => slot & mask_of(ignored) == 0)
+    for number in 0..patterns.size.pow(4) {
+      frame = List.filled_by(4, at => patterns[number / patterns.size.pow(at) % patterns.size])
+      heard = scramble(edit rng, book.message(0)[..10] + frame, ignored)
+      var receiver = Receiver.ignoring(book, ignored)
+      [report] = heard.filter_map(slot => receiver.hear(slot)) else panic("the marker was missed")
+      expect report == plain_report(book, heard, ignored)
+    }
+  }
 }
 
 test "every message of two tones is judged as the plain receiver says" {
@@ -159,4 +231,16 @@ test "the receiver refuses every tone that it doesn't have, and takes all that i
   var receiver = Receiver.new(Codebook.new(tones, tones, 1))
   expect receiver.hear(low_bits(tones)) is none
   for tone in tones..64 { expect receiver.hear(u64(1) << tone) fails :unknown_tone(1) }
+}
+
+test "a receiver can ignore all tones but two, and no more" {
+  tones = each(2..=64)
+  (book, all) = (Codebook.new(tones, tones, 2), List.filled_by(tones, tone => tone))
+  expect Receiver.ignoring(book, all) fails :too_few_left
+  expect Receiver.ignoring(book, all[1..]) fails :too_few_left
+  expect Receiver.ignoring(book, [tones]) fails :no_such_tone(_)
+
+  var receiver = Receiver.ignoring(book, all[2..] + all[2..])
+  heard = book.message(1).map(slot => slot & 0b11)
+  expect heard.filter_map(slot => receiver.hear(slot)) is [:delivered(got)] and got.command == 1
 }

@@ -2,17 +2,18 @@
 // cell at a time, and use the package only to read a codeword or a cell.
 import ./mains { Codebook, Decoded, Delivery, Grid, Interference, Jamming, Loss, Reception, Report }
 
-pub fn plain_decode(book: Codebook, heard: Grid) -> Decoded {
+pub fn plain_decode(book: Codebook, heard: Grid, ignored: [Int] = []) -> Decoded {
   lines = List.filled_by(heard.tones, line => line)
-  var whines = lines.filter(tone => lines.all(slot => heard.has(tone, slot)))
-  var clicks = lines.filter(slot => lines.all(tone => heard.has(tone, slot)))
+  tones = lines.filter(tone => not ignored.has(tone))
+  var whines = tones.filter(tone => lines.all(slot => heard.has(tone, slot)))
+  var clicks = lines.filter(slot => tones.all(tone => heard.has(tone, slot)))
 
   // The signal itself fills a line that crosses the only clear one.
   if clicks.size == lines.size - 1 and whines.size == 1 { whines.clear() }
-  if whines.size == lines.size - 1 and clicks.size == 1 { clicks.clear() }
+  if whines.size == tones.size - 1 and clicks.size == 1 { clicks.clear() }
   jamming = Jamming { tones: mask_of(whines), slots: mask_of(clicks) }
 
-  clear_tones = lines.filter(tone => not whines.has(tone))
+  clear_tones = tones.filter(tone => not whines.has(tone))
   clear_slots = lines.filter(slot => not clicks.has(slot))
   candidates = List.filled_by(book.commands(), command => {
     var interference = Interference { jamming }
@@ -33,13 +34,14 @@ pub fn plain_decode(book: Codebook, heard: Grid) -> Decoded {
 }
 
 // Says what a receiver reports after the last of these slots.
-pub fn plain_report(book: Codebook, slots: [u64]) -> Report? {
+pub fn plain_report(book: Codebook, slots: [u64], ignored: [Int] = []) -> Report? {
   n = book.tones()
   first_slot = slots.size - (3 * n + 2)
   if first_slot < 0 { return none }
 
   message = slots[first_slot..]
-  tones = List.filled_by(n, tone => tone)
+  lines = List.filled_by(n, line => line)
+  tones = lines.filter(tone => not ignored.has(tone))
   usable = tones.filter(tone => {
     not message.all(slot => is_in(slot, tone))
       and not marker_slots(message, tone).any(slot => tones.all(other => is_in(slot, other)))
@@ -49,13 +51,13 @@ pub fn plain_report(book: Codebook, slots: [u64]) -> Report? {
   if in_both < 2 or in_both <= usable.size - in_both { return none }
 
   frame = Grid.of_slots(message.last_items(n)) catch _ { panic("a slot is too wide") }
-  match plain_decode(book, frame) {
+  match plain_decode(book, frame, ignored) {
     :undecodable(jamming) => :garbled(Loss { first_slot, jamming })
     :exact(got) | :nearest(got) => {
       jamming = got.interference.jamming
-      lines = tones.count(line => is_in(jamming.tones, line))
-        + tones.count(line => is_in(jamming.slots, line))
-      if lines + faults_of(got) >= min(book.distance(), n) {
+      left_out = lines.count(line => ignored.has(line) or is_in(jamming.tones, line))
+        + lines.count(line => is_in(jamming.slots, line))
+      if left_out + faults_of(got) >= min(book.distance(), n) {
         return :garbled(Loss { first_slot, jamming })
       }
 

@@ -1,4 +1,5 @@
 // The grid of tones heard over time, and the jamming that shows in it.
+import ./fit { nearly_full_mask }
 
 part proofs/grid
 
@@ -181,8 +182,22 @@ pub fn Grid.jamming(self) -> Jamming {
 
 // Finds the jamming that the other tones show, in a grid whose ignored rows have been filled.
 internal fn Grid.jamming_besides(self, ignored: u64) -> Jamming {
+  proved require @fills(ignored)
+  claim every tone in 0..max_tones {
+    has_bit(result.tones, tone) == @shows_whine_besides(ignored, tone)
+  }
+
+  claim result.slots == @jamming().slots
+  claim if ignored == 0 { result == @jamming() }
+
+  // With the ignored tones, it's what `jamming` finds, unless just one slot is clear.
+  claim (result.tones | ignored) == @jamming().tones
+    or (ignored != 0 and result.slots.count_ones() == @tones - 1)
+
   jamming = @jamming()
   whines = jamming.tones & ~ignored
+  proof other_whines_show(self, ignored, jamming)
+  proof ignored_tones_show(self, ignored, jamming)
 
   // The filled rows keep `jamming` from seeing that a tone is alone in the only clear slot.
   is_signal = (jamming.slots ^ low_bits(@tones)).is_power_of_two() and whines.is_power_of_two()
@@ -192,6 +207,13 @@ internal fn Grid.jamming_besides(self, ignored: u64) -> Jamming {
 // A full row is a whine, unless it's just the one tone that was heard in the only clear slot.
 pub spec fn Grid.shows_whine(self, tone: Int) -> Bool {
   @is_full_row(tone) and not any slot in 0..@tones { @is_alone_in_column(tone, slot) }
+}
+
+// The same, going by just the tones that aren't ignored.
+pub spec fn Grid.shows_whine_besides(self, ignored: u64, tone: Int) -> Bool {
+  @is_full_row(tone)
+    and not has_bit(ignored, tone)
+    and not any slot in 0..@tones { @is_alone_besides(ignored, tone, slot) }
 }
 
 // The same goes for a full column. With two tones a grid can be read either way, and it's a click.
@@ -212,6 +234,21 @@ pub spec fn Grid.is_full_column(self, slot: Int) -> Bool {
 pub spec fn Grid.is_alone_in_column(self, tone: Int, slot: Int) -> Bool {
   every row in 0..@tones {
     every column in 0..@tones { @has(row, column) == (column != slot or row == tone) }
+  }
+}
+
+pub spec fn Grid.is_alone_besides(self, ignored: u64, tone: Int, slot: Int) -> Bool {
+  every row in 0..@tones {
+    every column in 0..@tones {
+      has_bit(ignored, row) or @has(row, column) == (column != slot or row == tone)
+    }
+  }
+}
+
+// Each ignored tone has a full row, and at least two tones aren't ignored.
+pub spec fn Grid.fills(self, ignored: u64) -> Bool {
+  ignored.count_ones() <= @tones - 2 and every tone in 0..max_tones {
+    if has_bit(ignored, tone) { @is_full_row(tone) }
   }
 }
 

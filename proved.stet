@@ -4,11 +4,12 @@ import ./codewords { slots_apart, uses_each_tone_once }
 import ./fit {
   count_faults, is_fault, is_jammed, jammed_cells_are_heard, no_faults, ones_are_bits,
   wholly_jammed_is_near, no_tone_repeats, slot_of, without, clearing_a_bit, scores_keep_apart,
+  nearly_full_mask,
 }
-import ./grid { Grid, Jamming, ToneCount, has_bit, low_bits }
+import ./grid { Grid, Jamming, ToneCount, has_bit, low_bits, third }
 import ./mains { Codebook, Decoded, Receiver, Report, SlotError }
 import ./marker { is_heard, is_in_message, is_marked, is_usable, shows_marker }
-import ./receiver { is_verdict }
+import ./receiver { is_verdict, what_is_left_out }
 
 part proofs/jamming, proofs/listening
 
@@ -131,8 +132,15 @@ pub proof fn a_report_is_true(book: Codebook, heard: Grid, tone: Size, slot: Siz
 // A message that began before the receiver started has a first slot below 0.
 pub data Sending { first_slot: Int, command: Size }
 
-// What happened on a wire. `clicks` says, for each slot that's heard, whether it had one.
-pub data Scene { sender: Codebook, sendings: List<Sending>, whines: u64, clicks: List<Bool> }
+// What happened on a wire. `clicks` says, for each slot that's heard, whether it had one. Anything
+// may be heard on the `ignored` tones.
+pub data Scene {
+  sender: Codebook,
+  sendings: List<Sending>,
+  whines: u64,
+  clicks: List<Bool>,
+  ignored: u64 = 0,
+}
 
 // Whole messages were sent without overlapping, and nothing is wrong but the whines and clicks.
 pub spec fn Scene.gives(self, heard: [u64]) -> Bool {
@@ -146,10 +154,11 @@ pub spec fn Scene.gives(self, heard: [u64]) -> Bool {
     })
     and every at, slot in heard {
       slot <= low_bits(n) and every tone in 0..n {
-        has_bit(slot, tone)
-          == (has_bit(@whines, tone)
-            or @clicks[at]
-            or any sent in @sendings { @puts(sent, tone, at) })
+        has_bit(@ignored, tone)
+          or has_bit(slot, tone)
+            == (has_bit(@whines, tone)
+              or @clicks[at]
+              or any sent in @sendings { @puts(sent, tone, at) })
       }
     }
 }
@@ -184,7 +193,7 @@ pub spec fn Scene.is_promised(self, sent: Sending, book: Codebook) -> Bool {
   0 <= sent.first_slot
     and end <= @clicks.size
     and sent.command < book.commands()
-    and @whines.count_ones() + count_clicks(@clicks[sent.first_slot..end])
+    and (@ignored | @whines).count_ones() + count_clicks(@clicks[sent.first_slot..end])
       <= min(book.distance() - 1, book.tones() - 2)
 }
 
@@ -197,8 +206,12 @@ pub spec fn delivers(report: Report?, sent: Sending) -> Bool {
 }
 
 // Gives a new receiver these slots, and returns its answer to each.
-pub fn listen(book: Codebook, scene: Scene, heard: [u64]) -> List<Report?> fails SlotError {
-  proved require has_added_to(scene.sender, book), scene.gives(heard)
+pub fn listen(take receiver: Receiver, scene: Scene, heard: [u64]) -> List<Report?>
+    fails SlotError {
+  spec book = (old receiver).book
+
+  proved require receiver.slots_heard == 0, receiver.ignored == scene.ignored
+  proved require has_added_to(scene.sender, receiver.book), scene.gives(heard)
 
   spec size = 3 * book.tones() + 2
 
@@ -216,10 +229,11 @@ pub fn listen(book: Codebook, scene: Scene, heard: [u64]) -> List<Report?> fails
     }
   }
 
-  var receiver = Receiver.new(book), answers = List<Report?>()
+  var answers = List<Report?>()
   for at, slot in heard {
     invariant identical(receiver.book, book) and receiver.slots_heard == at and answers.size == at
-    invariant receiver.latest == heard[max(at - size, 0)..at]
+    invariant receiver.ignored == scene.ignored
+    invariant is_window(receiver.latest, heard, max(at - size, 0), scene.ignored)
 
     // Each answer is about the message that would end at its slot, and keeps both rules.
     invariant every done, answer in answers { is_right(answer, book, scene, done + 1 - size) }
@@ -252,5 +266,5 @@ pub fn listen_on_a_quiet_wire(book: Codebook, command: Size) -> List<Report?> fa
   }
 
   proof every_slot_fits(heard, book.tones())
-  listen(book, scene, heard)
+  listen(Receiver.new(book), scene, heard)
 }

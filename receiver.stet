@@ -1,8 +1,12 @@
 // Listens to a wire a slot at a time, and reports the messages on it.
-import ./fit { faults_are_missing_or_stray }
-import ./grid { Grid, Jamming, SlotError, low_bits }
-import ./mains { Codebook, Interference, Reception }
+import ./fit {
+  count_faults, count_missing, count_stray, faults_are_missing_or_stray, ones_are_bits,
+}
+import ./grid { Grid, Jamming, SlotError, has_bit, low_bits }
+import ./mains { Codebook, Interference }
 import ./marker { frame_start, has_marker, message_size, shows_marker }
+
+part proofs/receiver
 
 // `first_slot` is the number of the message's first slot. Clicks are numbered from the start of its
 // frame, which is the slots that hold the codeword.
@@ -33,10 +37,13 @@ pub type Receiver {
   internal readonly slots_heard: Int = 0,
 }
   claim @latest.size == min(@slots_heard, 3 * @book.tones() + 2)
-  claim every slot in @latest { slot <= low_bits(@book.tones()) }
+  claim @ignored <= low_bits(@book.tones()) and @ignored.count_ones() <= @book.tones() - 2
+  claim every slot in @latest {
+    slot <= low_bits(@book.tones()) and (slot | @ignored) == slot
+  }
 
 pub fn Receiver.new(take book: Codebook) -> Receiver {
-  claim identical(result.book, book) and result.slots_heard == 0
+  claim identical(result.book, book) and result.slots_heard == 0 and result.ignored == 0
 
   Receiver { book }
 }
@@ -56,12 +63,28 @@ IgnoreError is Shown {
 // Makes a receiver that judges by the other tones, whatever is heard on these. Each of them uses up
 // one of the distance, as a whine does.
 pub fn Receiver.ignoring(take book: Codebook, tones: [Int]) -> Receiver fails IgnoreError {
+  spec n = (old book).tones()
+  spec left = range_list(0, n).count(tone => not tones.has(tone))
+
+  claim succeeds == (left >= 2 and every tone in tones { 0 <= tone < n })
+  claim if fails :no_such_tone(tone) { tones.has(tone) and not (0 <= tone < n) }
+  claim if fails :too_few_left { left < 2 }
+  claim if succeeds {
+    identical(result.book, book)
+      and result.slots_heard == 0
+      and every tone in 0..64 { has_bit(result.ignored, tone) == tones.has(tone) }
+  }
+
   var ignored: u64 = 0
-  for tone in tones {
+  for at, tone in tones {
+    invariant ignored <= low_bits(n) and every done in tones[..at] { 0 <= done < n }
+    invariant every bit in 0..64 { has_bit(ignored, bit) == tones[..at].has(bit) }
+
     if not (0 <= tone < book.tones()) { fail :no_such_tone(tone) }
     ignored |= u64(1) << tone
   }
 
+  proof tones_left(ignored, tones, n)
   if book.tones() - ignored.count_ones() < 2 { fail :too_few_left }
   Receiver { book, ignored }
 }
@@ -75,8 +98,9 @@ pub fn Receiver.hear(edit self, slot: u64) -> Report? fails SlotError {
   claim if fails { identical(self, old self) }
   claim if succeeds {
     identical(@book, old @book)
+      and @ignored == old @ignored
       and @slots_heard == old @slots_heard + 1
-      and @latest == (old @latest + [slot])[old @latest.size + 1 - @latest.size..]
+      and @latest == (old @latest + [slot | @ignored])[old @latest.size + 1 - @latest.size..]
   }
 
   claim if succeeds {
@@ -85,7 +109,7 @@ pub fn Receiver.hear(edit self, slot: u64) -> Report? fails SlotError {
 
   claim if succeeds and result is some(report) {
     Grid.of_slots(@latest[2 * n + 2..]) returns frame
-      and is_verdict(report, @book, frame, @slots_heard - (3 * n + 2))
+      and is_verdict(report, @book, @ignored, frame, @slots_heard - (3 * n + 2))
   }
 
   // Decoding's time depends on the number of commands, so it waits for a marker.
@@ -106,10 +130,12 @@ pub fn Receiver.hear(edit self, slot: u64) -> Report? fails SlotError {
 
 fn judge(book: Codebook, ignored: u64, frame: Grid, first_slot: Int) -> Report {
   require frame.tones == book.tones()
+  proved require frame.fills(ignored)
   claim never panics
-  claim is_verdict(result, book, frame, first_slot)
+  claim is_verdict(result, book, ignored, frame, first_slot)
 
   jamming = frame.jamming_besides(ignored)
+  proof what_is_left_out(frame, ignored)
   if book.decode(frame) is :exact(got) | :nearest(got) {
     proof faults_are_missing_or_stray(book.codeword(got.command), frame)
     interference = Interference { ..got.interference, jamming }
@@ -130,22 +156,44 @@ fn is_trusted(book: Codebook, ignored: u64, interference: Interference) -> Bool 
   damage < book.distance() and damage < book.tones()
 }
 
-// A frame is delivered as the command that fits it best, if its damage is light enough.
-pub spec fn is_verdict(report: Report, book: Codebook, frame: Grid, first_slot: Int) -> Bool {
-  match report {
+// A frame is delivered as the command that fits its other tones best, if its damage is light
+// enough. The ignored tones are set throughout it, so none of them is missing.
+pub spec fn is_verdict(
+  report: Report,
+  book: Codebook,
+  ignored: u64,
+  frame: Grid,
+  first_slot: Int,
+) -> Bool {
+  frame.fills(ignored) and match report {
     :delivered(got) => got.first_slot == first_slot
-      and book.is_reception(
-        Reception { command: got.command, interference: got.interference },
-        frame,
-      )
-      and is_deliverable(book, got.command, frame)
+      and is_deliverable(book, ignored, got.command, frame)
+      and got.interference.jamming == frame.jamming_besides(ignored)
+      and got.interference.missing == count_missing(book.codeword(got.command), frame)
+      and got.interference.stray
+        == count_stray(book.codeword(got.command), frame, left_out(frame, ignored))
     :garbled(lost) => lost.first_slot == first_slot
-      and lost.jamming == frame.jamming()
-      and every command in 0..book.commands() { not is_deliverable(book, command, frame) }
+      and lost.jamming == frame.jamming_besides(ignored)
+      and every command in 0..book.commands() { not is_deliverable(book, ignored, command, frame) }
   }
 }
 
-pub spec fn is_deliverable(book: Codebook, command: Int, frame: Grid) -> Bool {
-  book.fits_best(command, frame)
-    and frame.jamming().count() + book.faults(command, frame) < min(book.distance(), book.tones())
+pub spec fn is_deliverable(book: Codebook, ignored: u64, command: Int, frame: Grid) -> Bool {
+  require frame.fills(ignored)
+
+  if not (0 <= command < book.commands()) { return false }
+  lines = left_out(frame, ignored)
+  faults = count_faults(book.codeword(command), frame, lines)
+  lines.count() + faults < min(book.distance(), book.tones())
+    and every other in 0..book.commands() {
+      other == command or faults < count_faults(book.codeword(other), frame, lines)
+    }
+}
+
+// The ignored tones, and the lines that are jammed.
+pub spec fn left_out(frame: Grid, ignored: u64) -> Jamming {
+  require frame.fills(ignored)
+
+  jamming = frame.jamming_besides(ignored)
+  Jamming { ..jamming, tones: jamming.tones | ignored }
 }

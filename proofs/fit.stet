@@ -28,6 +28,17 @@ pub proof fn clearing_a_bit(mask: u64, at: Int) {
   } by bits
 }
 
+// A mask with all of the first `end` bits, but perhaps one, has at least this many ones.
+pub proof fn nearly_full_mask(mask: u64, gap: Int, end: Int) {
+  require 0 <= end <= 64, gap >= 0, every bit in 0..end { bit == gap or has_bit(mask, bit) }
+  claim mask.count_ones() >= end - Int(gap < end and not has_bit(mask, gap))
+
+  if end > 0 {
+    clearing_a_bit(mask, end - 1)
+    nearly_full_mask(without(mask, end - 1), gap, end - 1)
+  }
+}
+
 // Has a bit for each of the slot's cells that isn't jammed.
 pub spec fn clear_cells(tones: ToneCount, jamming: Jamming, slot: Int) -> u64 {
   require 0 <= slot < max_tones

@@ -75,13 +75,6 @@ proof fn lone_slot_leaves_whines(heard: Grid, clear: Int, slot: Int, tone: Int) 
   }
 }
 
-// One of the first three lines, and neither of these.
-spec fn third(one: Int, other: Int) -> Int {
-  claim 0 <= result < 3 and result != one and result != other
-
-  if one != 0 and other != 0 { 0 } else if one != 1 and other != 1 { 1 } else { 2 }
-}
-
 // A rival with no faults would be all heard, and that takes as much jamming as the distance.
 proof fn sent_fits_best(book: Codebook, command: Size, heard: Grid, jamming: Jamming) {
   require command < book.commands(), heard.tones == book.tones(), jamming.count() < book.distance()
@@ -103,17 +96,6 @@ proof fn rival_has_faults(rival: [u8], word: [u8], heard: Grid, jamming: Jamming
     jammed_cells_are_heard(heard)
 
     wholly_jammed_is_near(rival, word, heard.tones, jamming)
-  }
-}
-
-// A mask with all of the first `end` bits, but perhaps one, has at least this many ones.
-proof fn nearly_full_mask(mask: u64, gap: Int, end: Int) {
-  require 0 <= end <= 64, gap >= 0, every bit in 0..end { bit == gap or has_bit(mask, bit) }
-  claim mask.count_ones() >= end - Int(gap < end and not has_bit(mask, gap))
-
-  if end > 0 {
-    clearing_a_bit(mask, end - 1)
-    nearly_full_mask(without(mask, end - 1), gap, end - 1)
   }
 }
 

@@ -10,6 +10,13 @@ spec fn is_right(answer: Report?, book: Codebook, scene: Scene, start: Int) -> B
     }
 }
 
+// The slots are those that were heard from `start` on, with the ignored tones set.
+spec fn is_window(slots: [u64], heard: [u64], start: Int, ignored: u64) -> Bool {
+  0 <= start
+    and start + slots.size <= heard.size
+    and every at in 0..slots.size { slots[at] == (heard[start + at] | ignored) }
+}
+
 proof fn answer_is_right(
   answer: Report?,
   book: Codebook,
@@ -19,30 +26,31 @@ proof fn answer_is_right(
   slots: [u64],
 ) {
   require has_added_to(scene.sender, book), scene.gives(heard)
-  require 0 <= start, start + 3 * book.tones() + 2 <= heard.size
-  require slots == heard[start..start + 3 * book.tones() + 2]
+  require slots.size == 3 * book.tones() + 2, is_window(slots, heard, start, scene.ignored)
   require (answer is not none) == shows_marker(slots, book.tones())
   require if answer is some(report) {
     Grid.of_slots(slots[2 * book.tones() + 2..]) returns frame
-      and is_verdict(report, book, frame, start)
+      and is_verdict(report, book, scene.ignored, frame, start)
   }
 
   claim is_right(answer, book, scene, start)
 
   spec n = book.tones()
+  spec whines = scene.ignored | scene.whines
   spec clicks = scene.clicks[start..start + slots.size]
   if answer is not none { marker_starts_a_message(scene, heard, start, slots) }
   if scene.sendings.first_where(each => each.first_slot == start) is some(sent) {
     spec word = scene.sender.codeword(sent.command)
     message_is_alone(scene, heard, sent, slots, clicks)
     if scene.is_promised(sent, book) {
-      light_jamming_leaves_the_marker(slots, word, scene.whines, clicks)
+      light_jamming_leaves_the_marker(slots, word, whines, clicks)
     }
 
     if answer is some(report) and Grid.of_slots(slots[2 * n + 2..]) returns frame {
-      spec jamming = Jamming { tones: scene.whines, slots: click_mask(clicks[2 * n + 2..]) }
-      frame_is_jammed_word(slots, word, scene.whines, clicks, frame, jamming)
+      spec jamming = Jamming { tones: whines, slots: click_mask(clicks[2 * n + 2..]) }
+      frame_is_jammed_word(slots, word, whines, clicks, frame, jamming)
       sent_has_no_faults(word, frame, jamming)
+      what_is_left_out(frame, scene.ignored)
       if report is :delivered(got) {
         only_the_sent_is_near(scene.sender, sent.command, got.command, frame)
       }
@@ -59,8 +67,8 @@ proof fn answer_is_right(
 // A marked tone isn't a whine or a click, so it was sent twice running, and only a marker does
 // that.
 proof fn marker_starts_a_message(scene: Scene, heard: [u64], start: Int, slots: [u64]) {
-  require scene.gives(heard), 0 <= start, start + 3 * scene.sender.tones() + 2 <= heard.size
-  require slots == heard[start..start + 3 * scene.sender.tones() + 2]
+  require scene.gives(heard), slots.size == 3 * scene.sender.tones() + 2
+  require is_window(slots, heard, start, scene.ignored)
   require shows_marker(slots, scene.sender.tones())
   claim any sent in scene.sendings { sent.first_slot == start }
 
@@ -72,6 +80,7 @@ proof fn marker_starts_a_message(scene: Scene, heard: [u64], start: Int, slots: 
     }
   } by {
     spec at = start + 2 * tone + 1
+    prove not has_bit(scene.ignored, tone)
     prove not has_bit(scene.whines, tone)
     prove not scene.clicks[at]
     prove not scene.clicks[at + 1]
@@ -102,9 +111,16 @@ proof fn message_is_alone(scene: Scene, heard: [u64], sent: Sending, slots: [u64
   spec end = sent.first_slot + 3 * scene.sender.tones() + 2
 
   require scene.gives(heard), scene.sendings.has(sent), 0 <= sent.first_slot, end <= heard.size
-  require slots == heard[sent.first_slot..end], clicks == scene.clicks[sent.first_slot..end]
+  require sent.first_slot + slots.size == end,
+    is_window(slots, heard, sent.first_slot, scene.ignored)
+  require clicks == scene.clicks[sent.first_slot..end]
 
-  claim is_message_under(slots, scene.sender.codeword(sent.command), scene.whines, clicks)
+  claim is_message_under(
+    slots,
+    scene.sender.codeword(sent.command),
+    scene.ignored | scene.whines,
+    clicks,
+  )
 }
 
 spec fn click_mask(clicks: [Bool]) -> u64 {

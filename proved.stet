@@ -249,6 +249,73 @@ pub fn listen(take receiver: Receiver, scene: Scene, heard: [u64]) -> List<Repor
   answers
 }
 
+// Rule 10 again, for a receiver that may have heard anything before the message.
+pub fn hear_one_message(
+  edit receiver: Receiver,
+  scene: Scene,
+  sent: Sending,
+  heard: [u64],
+) -> Report? fails SlotError {
+  spec book = (old receiver).book
+  spec start = (old receiver).slots_heard
+
+  proved require receiver.ignored == scene.ignored, has_added_to(scene.sender, receiver.book)
+  proved require scene.gives(heard), heard.size == 3 * receiver.book.tones() + 2
+  proved require scene.sendings.has(sent), scene.is_promised(sent, receiver.book)
+  claim succeeds
+    and result is some(:delivered(got))
+    and got.first_slot == start
+    and got.command == sent.command
+
+  var answer: Report? = none
+  for at, slot in heard {
+    invariant identical(receiver.book, book) and receiver.ignored == scene.ignored
+    invariant receiver.slots_heard == start + at and at <= receiver.latest.size
+    invariant every done in 0..at {
+      receiver.latest[receiver.latest.size - at + done] == (heard[done] | scene.ignored)
+    }
+
+    invariant if at == heard.size {
+      answer is some(:delivered(got)) and got.first_slot == start and got.command == sent.command
+    }
+
+    answer = receiver.hear(slot)
+    proof if at + 1 == heard.size {
+      message_is_judged(answer, book, scene, heard, sent, receiver.latest, start)
+    }
+  }
+
+  answer
+}
+
+// Rule 14: two slots that differ only on the ignored tones get the same answer, and leave the
+// receiver the same, so no later answer differs either.
+pub fn hear_either(receiver: Receiver, slot: u64, changed: u64) -> ProofOnly<Bool> {
+  proved require (slot & ~receiver.ignored) == (changed & ~receiver.ignored)
+  claim result
+
+  var one = copy receiver, other = copy receiver
+  answer = one.hear(slot) catch _ { return proof_only(changed > low_bits(receiver.book.tones())) }
+  other_answer = other.hear(changed) catch _ { return proof_only(false) }
+  prove (slot | receiver.ignored) == (changed | receiver.ignored)
+  prove one.latest == other.latest
+  prove identical(one, other)
+  spec n = receiver.book.tones()
+  proof if answer is some(report) and other_answer is some(other_report) {
+    one_verdict(
+      report,
+      other_report,
+      receiver.book,
+      receiver.ignored,
+      one.latest[2 * n + 2..],
+      other.latest[2 * n + 2..],
+      one.slots_heard - (3 * n + 2),
+    )
+  }
+
+  proof_only(answer == other_answer and identical(one, other))
+}
+
 // The claims above would mean nothing if no scene gave a real message, so here is one that does.
 pub fn listen_on_a_quiet_wire(book: Codebook, command: Size) -> List<Report?> fails SlotError {
   require command < book.commands()

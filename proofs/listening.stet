@@ -35,31 +35,57 @@ proof fn answer_is_right(
 
   claim is_right(answer, book, scene, start)
 
-  spec n = book.tones()
-  spec whines = scene.ignored | scene.whines
-  spec clicks = scene.clicks[start..start + slots.size]
   if answer is not none { marker_starts_a_message(scene, heard, start, slots) }
   if scene.sendings.first_where(each => each.first_slot == start) is some(sent) {
-    spec word = scene.sender.codeword(sent.command)
-    message_is_alone(scene, heard, sent, slots, clicks)
-    if scene.is_promised(sent, book) {
-      light_jamming_leaves_the_marker(slots, word, whines, clicks)
+    message_is_judged(answer, book, scene, heard, sent, slots, start)
+  }
+}
+
+// The slots hold this message, and `start` is the receiver's number for the first of them.
+proof fn message_is_judged(
+  answer: Report?,
+  book: Codebook,
+  scene: Scene,
+  heard: [u64],
+  sent: Sending,
+  slots: [u64],
+  start: Int,
+) {
+  require has_added_to(scene.sender, book), scene.gives(heard), scene.sendings.has(sent)
+  require slots.size == 3 * book.tones() + 2,
+    is_window(slots, heard, sent.first_slot, scene.ignored)
+  require (answer is not none) == shows_marker(slots, book.tones())
+  require if answer is some(report) {
+    Grid.of_slots(slots[2 * book.tones() + 2..]) returns frame
+      and is_verdict(report, book, scene.ignored, frame, start)
+  }
+
+  claim if answer is some(:delivered(got)) {
+    got.first_slot == start and got.command == sent.command
+  }
+
+  claim if scene.is_promised(sent, book) { answer is some(:delivered(_)) }
+
+  spec n = book.tones()
+  spec word = scene.sender.codeword(sent.command)
+  spec whines = scene.ignored | scene.whines
+  spec clicks = scene.clicks[sent.first_slot..sent.first_slot + slots.size]
+  message_is_alone(scene, heard, sent, slots, clicks)
+  if scene.is_promised(sent, book) { light_jamming_leaves_the_marker(slots, word, whines, clicks) }
+
+  if answer is some(report) and Grid.of_slots(slots[2 * n + 2..]) returns frame {
+    spec jamming = Jamming { tones: whines, slots: click_mask(clicks[2 * n + 2..]) }
+    frame_is_jammed_word(slots, word, whines, clicks, frame, jamming)
+    sent_has_no_faults(word, frame, jamming)
+    what_is_left_out(frame, scene.ignored)
+    if report is :delivered(got) {
+      only_the_sent_is_near(scene.sender, sent.command, got.command, frame)
     }
 
-    if answer is some(report) and Grid.of_slots(slots[2 * n + 2..]) returns frame {
-      spec jamming = Jamming { tones: whines, slots: click_mask(clicks[2 * n + 2..]) }
-      frame_is_jammed_word(slots, word, whines, clicks, frame, jamming)
-      sent_has_no_faults(word, frame, jamming)
-      what_is_left_out(frame, scene.ignored)
-      if report is :delivered(got) {
-        only_the_sent_is_near(scene.sender, sent.command, got.command, frame)
-      }
-
-      if scene.is_promised(sent, book) {
-        prove count_clicks(clicks[2 * n + 2..]) <= count_clicks(clicks)
-        sent_fits_best(book, sent.command, frame, jamming)
-        no_more_jamming_shows(word, frame, jamming)
-      }
+    if scene.is_promised(sent, book) {
+      prove count_clicks(clicks[2 * n + 2..]) <= count_clicks(clicks)
+      sent_fits_best(book, sent.command, frame, jamming)
+      no_more_jamming_shows(word, frame, jamming)
     }
   }
 }
@@ -276,4 +302,19 @@ proof fn every_slot_fits(slots: [u64], tones: ToneCount) {
 proof fn slot_fits(slot: u64, tones: ToneCount) {
   claim slot <= low_bits(tones)
     or any tone in 0..64 { tone >= tones and has_bit(slot, tone) } by bits
+}
+
+proof fn one_verdict(
+  one: Report,
+  other: Report,
+  book: Codebook,
+  ignored: u64,
+  slots: [u64],
+  same: [u64],
+  start: Int,
+) {
+  require slots == same, slots.size == book.tones()
+  require Grid.of_slots(slots) returns frame and is_verdict(one, book, ignored, frame, start)
+  require Grid.of_slots(same) returns frame and is_verdict(other, book, ignored, frame, start)
+  claim one == other
 }

@@ -192,18 +192,12 @@ proof fn only_whine_is_alone(grid: Grid, ignored: u64, jamming: Jamming, tone: I
   claim grid.is_alone_besides(ignored, tone, slot)
 
   prove has_bit(jamming.tones & ~ignored, tone)
-  prove grid.is_full_row(tone)
   prove every column in 0..grid.tones { column == slot or grid.is_full_column(column) }
   prove every row in 0..grid.tones {
     row == tone or has_bit(ignored, row) or not grid.has(row, slot)
   } by {
     if row != tone and grid.has(row, slot) {
-      prove grid.is_full_row(row)
-      prove every column in 0..grid.tones { not grid.is_alone_in_column(row, column) } by {
-        prove grid.has(tone, column)
-      }
-
-      prove has_bit(jamming.tones, row) and not has_bit(jamming.tones & ~ignored, row)
+      prove every column in 0..grid.tones { not grid.is_alone_in_column(row, column) }
     }
   }
 }
@@ -217,7 +211,6 @@ proof fn one_clear_slot(grid: Grid, jamming: Jamming, slot: Int) {
     if grid.tones > 2 and column != slot {
       prove every row in 0..grid.tones { not grid.is_alone_in_row(row, column) } by {
         prove grid.is_full_column(third(slot, column))
-        prove grid.has(row, third(slot, column))
       }
     }
   }
@@ -244,7 +237,6 @@ proof fn ignored_tones_show(grid: Grid, ignored: u64, jamming: Jamming) {
   count_all_but_one(jamming.slots, grid.tones)
   if hidden != 0 {
     spec tone = hidden.trailing_zeros()
-    prove tone < max_tones and has_bit(ignored, tone) and not has_bit(jamming.tones, tone)
     prove every slot in 0..grid.tones {
       if grid.is_alone_in_column(tone, slot) { has_one_clear }
     } by {

@@ -4,8 +4,8 @@ import random
 
 const messages = 100_000
 
-fn measure(book: Codebook, scene: Str, take noise: Noise) {
-  var rng = random.new(1), wire = Wire.new(noise, 2), receiver = Receiver.new(book)
+fn measure(book: Codebook, scene: Str, take noise: Noise, ignored: [Int] = []) {
+  var rng = random.new(1), wire = Wire.new(noise, 2), receiver = Receiver.ignoring(book, ignored)
   var slots_sent = 0, delivered = 0, faked = 0, faked_while_idle = 0
   for _ in 0..messages {
     (gap, command) = (rng.below(10), rng.below(book.commands()))
@@ -19,7 +19,7 @@ fn measure(book: Codebook, scene: Str, take noise: Noise) {
     slots_sent += run.size
   }
 
-  receiver = Receiver.new(book)
+  receiver = Receiver.ignoring(book, ignored)
   for slot in wire.carry_slots(book.tones(), List.filled(slots_sent, u64(0))) {
     faked_while_idle += Int(receiver.hear(slot) is some(:delivered(_)))
   }
@@ -36,11 +36,17 @@ fn main() {
     for chance in [0.01, 0.05] {
       hiss = Noise { missing_chance: chance, stray_chance: chance }
       measure(book, "hiss of {chance}", hiss)
-      measure(book, "hiss of {chance}, two chargers and a dimmer", Noise {
+      jammed = Noise {
         ..hiss,
         chargers: [Charger { tone: 2 }, Charger { tone: 5 }],
         dimmers: [Dimmer { period: 4, delay: 1 }],
-      })
+      }
+
+      measure(book, "hiss of {chance}, two chargers and a dimmer", jammed)
+      if tones > 5 {
+        measure(book, "  ignoring the chargers' tones", jammed, [2, 5])
+        measure(book, "  ignoring a good tone too", jammed, [2, 5, 6])
+      }
     }
   }
 }

@@ -44,21 +44,45 @@ That prints `command 42 at slot 5`. For a demo that draws its grids and then lis
 |-|-|
 | `book.message(command)` | Gives the slots to send: a silent slot, the *marker* (every tone twice, rising), a silent slot and the codeword. Messages may follow each other at once, or after silence. |
 | `Receiver.new(book)`, `receiver.hear(slot)` | Takes one slot at a time, numbered from 0, and reports the message that ends with it, if its marker is found. |
+| `Receiver.ignoring(book, tones)` | Makes a receiver that judges by the other tones. See "Ignoring a bad tone". |
 | `Wire.new(noise, seed)`, `wire.carry_slots(tones, slots)` | Simulate chargers, dimmers, and tones that go missing or stray at random (*hiss*). With the same seed, the slots come out the same however they're split into runs and frames. |
 
-With n tones, a message's last n slots are its *frame*. It's `:delivered` if the frame decodes to a command, and its jammed lines, missing tones and stray tones together are fewer than the distance and fewer than n. Otherwise it's `:garbled`, which shows an installer what's lost. NOTES.md has the rule for finding a marker. `hear` and `carry_slots` fail with `:unknown_tone` if a slot has a tone of n or above, and then change nothing.
+With n tones, a message's last n slots are its *frame*. It's `:delivered` if the frame decodes to a command, and its jammed lines, missing tones and stray tones, together with any tones that you ignore, are fewer than the distance and fewer than n. Otherwise it's `:garbled`, which shows an installer what's lost. NOTES.md has the rule for finding a marker. `hear` and `carry_slots` fail with `:unknown_tone` if a slot has a tone of n or above, and then change nothing.
 
-If messages are sent whole and don't overlap, and nothing is wrong but whines that last throughout and clicks:
+If messages are sent whole and don't overlap, and nothing is wrong on the tones that you don't ignore but whines that last throughout and clicks:
 - **However heavy that jamming is, every report is of a message that began at that slot, and never names another command,** even if the sender has added commands that you lack.
-- A message that you hear from its start, for a command that you have, is delivered once if the whines and its clicks together are fewer than the distance and at most n − 2.
+- A message that you hear from its start, for a command that you have, is delivered once if the ignored tones, the other whines and its clicks together are fewer than the distance and at most n − 2.
+
+### Ignoring a bad tone
+Ignore a tone if a charger whines on it for only part of each mains cycle, or if the wiring swallows it. Neither counts as a whine, so each wrong cell counts as damage, and many messages are garbled or never found. Senders need no change.
+
+```stet
+import home/mains { Codebook, Receiver }
+
+fn main() {
+  book = Codebook.new(tones: 8, distance: 7, commands: 56)
+
+  // The wiring swallows tones 2 and 5.
+  heard = book.message(42).map(slot => slot & ~0b0010_0100)
+  var receiver = Receiver.ignoring(book, [2, 5])
+  for slot in heard {
+    if receiver.hear(slot) is some(report) { Console.print("{report}") }
+  }
+}
+```
+
+That prints `command 42 at slot 0 (no jamming)`.
+- **What's heard on an ignored tone never changes any report.** It's never reported as a whine, or counted as missing or stray, and a slot that has all of the other tones counts as having every tone.
+- **Each ignored tone uses up one of the distance,** as a whine does, though no report shows it. So leave a good tone alone, and there's no need to ignore a steady whine. If you ignore as many tones as the distance, nothing is ever delivered.
+- The list is fixed for that receiver, and its order and repeats don't matter. `ignoring` fails with `:no_such_tone` if it has a tone that isn't from 0 to n − 1, or with `:too_few_left` if it leaves fewer than two.
 
 ### The price and the limits
 - **A message takes 3n + 2 slots,** where a frame takes n. With 8 tones that's 26 in place of 8. A click in any of them counts against the promise of delivery.
 - **Jamming can hide every marker,** and then nothing is reported, not even as garbled. A click in every second slot does that, and so do whines on all tones but one.
 - **Hiss can still fake a message,** mostly by making a real one seem to start at another slot, usually one early or late, where it may read as another command. That's likelier with few tones, or when jamming leaves few of them usable. If a false command would be costly, look at the delivery's `interference` before you act.
-- Neither promise covers messages that overlap or are cut short, or a whine that starts or stops while you listen.
+- Neither promise covers messages that overlap or are cut short, or a whine that starts or stops while you listen, unless you ignore its tone.
 
-These counts are from bench/hiss.stet, for 100,000 messages under two chargers and a click in every fourth slot. Hiss is each cell's chance of going missing or stray. A fake is a delivery with the wrong slot or command.
+These counts are from bench/hiss.stet, for 100,000 messages under two chargers and a click in every fourth slot. Hiss is each cell's chance of going missing or stray. A fake is a delivery with the wrong slot or command. A receiver that ignores the chargers' tones gets the same counts.
 
 | Tones | Distance | Hiss | Delivered | Fakes | Fakes on a wire that's idle for as long |
 |-:|-:|-:|-:|-:|-:|
@@ -143,8 +167,10 @@ Proved of the decoder, for every codebook and every grid with the same number of
 - The jamming that's reported is the grid's full rows and columns, apart from a line that the signal itself fills (see NOTES.md). The counts of missing and stray tones are exact, and `:exact` means that the grid is just the codeword plus that jamming.
 - With three or more tones, fewer jammed lines than tones, and nothing else wrong, the jamming that's reported is exactly what was in the frame. Past that, different jamming can make the same grid.
 
-Proved of listening, for every codebook, and for the calls that return:
-- **Both promises under "Listening to a wire" hold,** for any number of messages, and wherever the receiver starts.
+Proved of listening, for every codebook and any ignored tones, and for the calls that return:
+- **Both promises under "Listening to a wire" hold,** for any number of messages, and wherever the receiver starts. The promise of delivery also holds whatever was heard before the message.
+- **What's heard on an ignored tone never changes any report.** Slots that differ only there get the same answer, and leave the receiver the same.
+- `Receiver.ignoring` accepts exactly the lists described above, and ignores just their tones. If it refuses a list, the fault that it names is real.
 - `hear` gives a report exactly when NOTES.md says that the marker is found, and it's delivered or garbled as described above, with the right first slot and interference. That's so under any noise.
 - `hear` refuses just the slots with a tone of n or above, and then changes nothing.
 - A receiver keeps at most 3n + 2 slots. It decodes nothing unless a marker is found.
@@ -166,7 +192,7 @@ Only tested:
 - A missing or stray tone uses up no more of the distance than a jammed line does. Every case is tried on six codes of up to five tones, and random ones at all sizes.
 - Which of a wire's tones go missing or stray and how often, and that it's the same however the slots are split.
 - A receiver's time for a slot, which test/long_listening.sh holds to a loose limit over 50 million slots. Its memory was measured by hand.
-- Which slot an `:unknown_tone` names, and the wording of each description.
+- Which slot an `:unknown_tone` names, that `:no_such_tone` names the first, and the wording of each description.
 - The shortcut answers the usual frames itself. If it didn't, decoding would only be slower.
 
 The tests also compare `decode` and `hear` with plain versions that share nothing with the proofs.

@@ -50,7 +50,7 @@ That prints `command 42 at slot 5`. For a demo that draws its grids and then lis
 With n tones, a message's last n slots are its *frame*. It's `:delivered` if the frame decodes to a command, and its jammed lines, missing tones and stray tones, together with any tones that you ignore, are fewer than the distance and fewer than n. Otherwise it's `:garbled`, which shows an installer what's lost. NOTES.md has the rule for finding a marker. `hear` and `carry_slots` fail with `:unknown_tone` if a slot has a tone of n or above, and then change nothing.
 
 If messages are sent whole and don't overlap, and nothing is wrong on the tones that you don't ignore but whines that last throughout and clicks:
-- **However heavy that jamming is, every report is of a message that began at that slot, and never names another command,** even if the sender has added commands that you lack.
+- **However heavy that jamming is, every report is of a message that began at that slot, and never names another command,** even if the sender has added commands that you lack, at the same distance.
 - A message that you hear from its start, for a command that you have, is delivered once if the ignored tones, the other whines and its clicks together are fewer than the distance and at most n − 2.
 
 ### Ignoring a bad tone
@@ -79,7 +79,7 @@ That prints `command 42 at slot 0 (no jamming)`.
 ### The price and the limits
 - **A message takes 3n + 2 slots,** where a frame takes n. With 8 tones that's 26 in place of 8. A click in any of them counts against the promise of delivery.
 - **Jamming can hide every marker,** and then nothing is reported, not even as garbled. A click in every second slot does that, and so do whines on all tones but one.
-- **Hiss can still fake a message,** mostly by making a real one seem to start at another slot, usually one early or late, where it may read as another command. That's likelier with few tones, or when jamming leaves few of them usable. If a false command would be costly, look at the delivery's `interference` before you act.
+- **Hiss can still fake a message,** mostly by making a real one seem to start at another slot, usually one early or late, where it may read as another command. That's likelier with few tones, or when jamming or ignoring leaves few of them usable. If a false command would be costly, look at the delivery's `interference` before you act. But a fake may show none, above all if you ignore many tones.
 - Neither promise covers messages that overlap or are cut short, or a whine that starts or stops while you listen, unless you ignore its tone.
 
 These counts are from bench/hiss.stet, for 100,000 messages under two chargers and a click in every fourth slot. Hiss is each cell's chance of going missing or stray. A fake is a delivery with the wrong slot or command. A receiver that ignores the chargers' tones gets the same counts.
@@ -129,7 +129,7 @@ That prints `command 42: whine on tones 2, 5; clicks in slots 1, 5`.
 
 `decode` says `:exact` if the grid is one codeword plus jamming. It says `:nearest` if tones are also missing or stray, and counts them. **Noise on an idle wire can give `:nearest` too,** so decide how many you'll accept before you act on it. **An idle wire can even give `:exact`,** if as many lines are jammed as there are tones, because they can cover a whole codeword. The report then shows at least `tones - 1` jammed lines, so check `jamming.count()` if a false command would be costly. A tie is `:undecodable`. `decode` has to be given the right slots, since a frame that's read a slot late may match another command exactly. A command or a grid that doesn't fit the codebook is a caller's mistake, and panics.
 
-Both ends need the same tones and distance. With `new`, you can add commands later and the earlier codewords stay the same. But if a codebook doesn't have a new command yet, `decode` may report it as the `:nearest` of its own. With `strongest`, more commands may mean another distance, and so different codewords.
+Both ends need the same tones and distance. With `new`, you can add commands later and the earlier codewords stay the same. But if a codebook doesn't have a new command yet, `decode` may report it as the `:nearest` of its own. With `strongest`, more commands may mean another distance, and so different codewords, which an older receiver may deliver as the wrong commands.
 
 ## How many commands fit
 | Tones | Distance n | n − 1 | n − 2 | n − 3 |
@@ -159,16 +159,19 @@ Building compares every pair, and the search may try thousands of shuffles for e
 ## What's proved, and what's tested
 A codeword's *faults* are the cells, outside the jammed rows and columns, where the grid differs from it. The one with the fewest *fits best*.
 
+`decode` is proved to return, and never to panic. For the other functions, what's proved is about the calls that return.
+
 Proved of the decoder, for every codebook and every grid with the same number of tones:
-- `decode` returns, and never panics. It names a command exactly when that one fits better than all the others, so **a tie is undecodable.** That covers its vector scan and its shortcut.
+- `decode` names a command exactly when that one fits better than all the others, so **a tie is undecodable.**
 - **Fewer jammed tones and slots than the distance are survived,** when nothing else is wrong: `decode` says `:exact`, with the command that was sent.
 - **Jamming alone never gives another command,** however heavy it is. The answer is the one that was sent, or `:undecodable`.
 - If nothing is sent, jamming alone gives `:exact` only with as many jammed lines as tones, and then at least `tones - 1` of them are reported.
 - The jamming that's reported is the grid's full rows and columns, apart from a line that the signal itself fills (see NOTES.md). The counts of missing and stray tones are exact, and `:exact` means that the grid is just the codeword plus that jamming.
 - With three or more tones, fewer jammed lines than tones, and nothing else wrong, the jamming that's reported is exactly what was in the frame. Past that, different jamming can make the same grid.
 
-Proved of listening, for every codebook and any ignored tones, and for the calls that return:
-- **Both promises under "Listening to a wire" hold,** for any number of messages, and wherever the receiver starts. The promise of delivery also holds whatever was heard before the message.
+Proved of listening, for every codebook and any ignored tones:
+- **Both promises under "Listening to a wire" hold,** for any number of messages, and wherever the receiver starts. The proof assumes that the sender has your tones, your distance and your codeword for each of your commands. That `Codebook.new` gives both ends the same codewords is only tested.
+- The promise of delivery also holds whatever was heard before the message. The other promise doesn't: if whines start along with a message, a false command may be delivered just before it.
 - **What's heard on an ignored tone never changes any report.** Slots that differ only there get the same answer, and leave the receiver the same.
 - `Receiver.ignoring` accepts exactly the lists described above, and ignores just their tones. If it refuses a list, the fault that it names is real.
 - `hear` gives a report exactly when NOTES.md says that the marker is found, and it's delivered or garbled as described above, with the right first slot and interference. That's so under any noise.
@@ -193,7 +196,7 @@ Only tested:
 - Which of a wire's tones go missing or stray and how often, and that it's the same however the slots are split.
 - A receiver's time for a slot, which test/long_listening.sh holds to a loose limit over 50 million slots. Its memory was measured by hand.
 - Which slot an `:unknown_tone` names, that `:no_such_tone` names the first, and the wording of each description.
-- The shortcut answers the usual frames itself. If it didn't, decoding would only be slower.
+- `decode` answers the usual frames by a shortcut, without scoring every codeword. If it didn't, it would only be slower.
 
 The tests also compare `decode` and `hear` with plain versions that share nothing with the proofs.
 

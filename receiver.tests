@@ -15,8 +15,13 @@ fn reports_ignoring(tones: [Int], book: Codebook, slots: [u64]) -> List<Report> 
   slots.filter_map(slot => receiver.hear(slot))
 }
 
-fn delivered(first_slot: Int, command: Size, jamming: Jamming = Jamming {}) -> Report {
-  :delivered(Delivery { first_slot, command, interference: Interference { jamming } })
+fn delivered(
+  first_slot: Int,
+  command: Size,
+  jamming: Jamming = Jamming {},
+  missing: Size = 0,
+) -> Report {
+  :delivered(Delivery { first_slot, command, interference: Interference { jamming, missing } })
 }
 
 fn garbled(jamming: Jamming = Jamming {}) -> Report { :garbled(Loss { first_slot: 0, jamming }) }
@@ -212,4 +217,47 @@ test "a line that the signal fills isn't reported when a tone is ignored" {
     == [garbled(Jamming { slots: 0b0111 })]
   expect reports_ignoring([0], book, with_frame([6, 6, 14, 6]))
     == [delivered(0, 1, Jamming { tones: 0b0110 })]
+}
+
+test "two unsteady chargers and a dimmer on an idle wire give garbled reports, and no command" {
+  cycle: List<u64> = [255, 0, 128, 255, 130, 130, 255, 2, 0, 255, 0, 0]
+  heard = List.filled_by(12_000, at => cycle[at % 12])
+  jamming = Jamming { slots: 0b100100 }
+  expect reports(Codebook.new(8, 7, 56), heard)
+    == List.filled_by(998, cycles => Report.garbled(Loss { first_slot: 1 + 12 * cycles, jamming }))
+}
+
+test "the messages of a neighbor with 6 tones are garbled" {
+  (neighbor, book) = (Codebook.new(6, 4, 120), Codebook.new(8, 7, 56))
+  for command in 0..120 {
+    expect reports(book, neighbor.message(command) + List.filled(26, u64(0))) == [garbled()]
+  }
+}
+
+test "a command is delivered only if more than half of its clear tones are heard" {
+  book = four_commands()
+  expect reports(book, with_frame([2, 4, 8, 0])) == [delivered(0, 1, missing: 1)]
+  expect reports(book, with_frame([2, 4, 0, 0])) == [garbled()]
+}
+
+test "a tone under a click or a whine isn't clear" {
+  book = four_commands()
+  expect reports(book, with_frame([15, 4, 8, 0]))
+    == [delivered(0, 1, Jamming { slots: 0b1 }, missing: 1)]
+  expect reports(book, with_frame([15, 15, 8, 0])) == [garbled(Jamming { slots: 0b11 })]
+  expect reports(book, with_frame([15, 15, 15, 1])) == [delivered(0, 1, Jamming { slots: 0b111 })]
+  expect reports(book, with_frame([3, 5, 1, 1]))
+    == [delivered(0, 1, Jamming { tones: 0b1 }, missing: 1)]
+}
+
+test "a whine and a click that cover the same tone leave the other three clear" {
+  expect reports(four_commands(), with_frame([3, 5, 1, 15]))
+    == [delivered(0, 1, Jamming { tones: 0b1, slots: 0b1000 }, missing: 1)]
+}
+
+test "an ignored tone isn't clear" {
+  book = four_commands()
+  expect reports_ignoring([0], book, with_frame([2, 4, 0, 0])) == [delivered(0, 1, missing: 1)]
+  expect reports_ignoring([0, 1], book, with_frame([0, 4, 8, 0])) == [delivered(0, 1)]
+  expect reports_ignoring([0, 1], book, with_frame([0, 4, 0, 0])) == [garbled()]
 }

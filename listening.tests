@@ -165,6 +165,21 @@ test "a click in every second slot hides every marker" {
   for slot in jam(book.message(0), tones, 0, clicks) { expect receiver.hear(slot) is none }
 }
 
+test "a neighbor's message that ends by the middle of the frame gives no command" (
+  tones: ToneCount,
+  seed: u64,
+) {
+  var rng = random.new(seed)
+  book = random_sender(edit rng, tones)
+  for fewer in 2..tones {
+    if 3 * fewer + 2 > 2 * tones + 2 + tones / 2 { break }
+    neighbor = Codebook.new(fewer, fewer, fewer)
+    heard = neighbor.message(rng.below(fewer)) + List.filled(3 * tones + 2, u64(0))
+    var receiver = Receiver.new(book)
+    for slot in heard { expect receiver.hear(slot) is not some(:delivered(_)) }
+  }
+}
+
 fn compare_with_plain(book: Codebook, slots: [u64]) {
   var receiver = Receiver.new(book), with_empty_list = Receiver.ignoring(book, [])
   for at, slot in slots {

@@ -57,7 +57,15 @@ pub fn plain_report(book: Codebook, slots: [u64], ignored: [Int] = []) -> Report
       jamming = got.interference.jamming
       left_out = lines.count(line => ignored.has(line) or is_in(jamming.tones, line))
         + lines.count(line => is_in(jamming.slots, line))
-      if left_out + faults_of(got) >= min(book.distance(), n) {
+      word = book.codeword(got.command)
+      clear = lines.filter(slot => {
+        not ignored.has(word[slot])
+          and not is_in(jamming.tones, word[slot])
+          and not is_in(jamming.slots, slot)
+      })
+
+      heard = clear.count(slot => frame.has(word[slot], slot))
+      if left_out + faults_of(got) >= min(book.distance(), n) or heard <= clear.size - heard {
         return :garbled(Loss { first_slot, jamming })
       }
 

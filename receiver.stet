@@ -1,6 +1,7 @@
 // Listens to a wire a slot at a time, and reports the messages on it.
 import ./fit {
-  count_faults, count_missing, count_stray, faults_are_missing_or_stray, ones_are_bits,
+  count_faults, count_missing, count_stray, faults_are_missing_or_stray, is_heard, is_jammed,
+  ones_are_bits,
 }
 import ./grid { Grid, Jamming, SlotError, has_bit, low_bits }
 import ./mains { Codebook, Interference }
@@ -157,7 +158,8 @@ fn is_trusted(book: Codebook, ignored: u64, interference: Interference) -> Bool 
 }
 
 // A frame is delivered as the command that fits its other tones best, if its damage is light
-// enough. The ignored tones are set throughout it, so none of them is missing.
+// enough and most of that command is heard. The ignored tones are set throughout it, so none of
+// them is missing.
 pub spec fn is_verdict(
   report: Report,
   book: Codebook,
@@ -185,9 +187,21 @@ pub spec fn is_deliverable(book: Codebook, ignored: u64, command: Int, frame: Gr
   lines = left_out(frame, ignored)
   faults = count_faults(book.codeword(command), frame, lines)
   lines.count() + faults < min(book.distance(), book.tones())
+    and is_mostly_heard(book.codeword(command), frame, lines)
     and every other in 0..book.commands() {
       other == command or faults < count_faults(book.codeword(other), frame, lines)
     }
+}
+
+// More than half of the codeword's clear tones, which are those outside these lines, are heard in
+// their own slots.
+pub spec fn is_mostly_heard(word: [u8], frame: Grid, lines: Jamming) -> Bool {
+  slots = range_list(0, word.size)
+  clear = slots.count(slot => not is_jammed(lines, word[slot], slot))
+  heard = slots.count(
+    slot => not is_jammed(lines, word[slot], slot) and is_heard(frame, word[slot], slot)
+  )
+  2 * heard > clear
 }
 
 // The ignored tones, and the lines that are jammed.

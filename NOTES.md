@@ -18,6 +18,7 @@
 12. With the same seed, a wire gives the same slots however they're split into runs and frames.
 13. The receiver and the wire refuse a slot with a tone that they don't have, and the refused call changes nothing.
 14. What's heard on an ignored tone never changes any report.
+15. No command is delivered unless more than half of its clear tones were heard in their own slots of the frame. A tone of its codeword is *clear* unless it's ignored, or reported as a whine, or its slot is reported as a click.
 
 ## Other rules
 - A drowned tone reads as heard, as it does on a threshold detector, so a jammed tone is a full row and a jammed slot is a full column. A row that's only partly lit counts as stray tones, and a tone that fades out counts as missing.
@@ -28,7 +29,7 @@
 - On a simulated wire, tones go missing or stray before the jamming is added, so a jammed line is always full. A charger above the tones of the frame or run has no effect.
 - With n tones, a message has 3n + 2 slots: a silent slot, the marker, a silent slot, and the codeword. The marker is every tone twice, rising.
 - After each slot, a receiver judges the latest 3n + 2 as a possible message, whatever it reported before. A tone is usable unless it's ignored, or it's heard in all of them, or either of its marker slots has every tone. There's a report only if at least two of the usable tones, and more than half of them, are heard in both of their marker slots.
-- That report is delivered if the last n slots decode to a command, and the ignored tones and those slots' jammed lines, missing tones and stray tones together are fewer than the distance and fewer than n. Otherwise it's garbled, and names no command.
+- That report is delivered if the last n slots decode to a command, and the ignored tones and those slots' jammed lines, missing tones and stray tones together are fewer than the distance and fewer than n, and rule 15 is met. Otherwise it's garbled, and names no command.
 - A receiver's list of tones to ignore is fixed when it's made, and its order and repeats don't matter. With n tones, it's refused if it has a tone below 0 or of n or above, or else if it leaves fewer than two tones. The error names the first such tone.
 - A receiver judges by the tones that it doesn't ignore. A slot that has all of those counts as having every tone, in the marker and in the frame, and commands are compared on them. An ignored tone is never reported as a whine, or counted as missing or stray.
 - The rule for a line that the signal itself fills goes by those tones too. If all of a frame's slots but one are jammed, and just one of those tones is heard in the clear slot, it isn't reported as a whine. If all of those tones but one are jammed, the one slot that has the last isn't reported as a click.

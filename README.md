@@ -47,7 +47,11 @@ That prints `command 42 at slot 5`. For a demo that draws its grids and then lis
 | `Receiver.ignoring(book, tones)` | Makes a receiver that judges by the other tones. See "Ignoring a bad tone". |
 | `Wire.new(noise, seed)`, `wire.carry_slots(tones, slots)` | Simulate chargers, dimmers, and tones that go missing or stray at random (*hiss*). With the same seed, the slots come out the same however they're split into runs and frames. |
 
-With n tones, a message's last n slots are its *frame*. It's `:delivered` if the frame decodes to a command, and its jammed lines, missing tones and stray tones, together with any tones that you ignore, are fewer than the distance and fewer than n. Otherwise it's `:garbled`, which shows an installer what's lost. NOTES.md has the rule for finding a marker. `hear` and `carry_slots` fail with `:unknown_tone` if a slot has a tone of n or above, and then change nothing.
+With n tones, a message's last n slots are its *frame*. It's `:delivered` if the frame decodes to a command, and both of these hold:
+- Its jammed lines, missing tones and stray tones, together with any tones that you ignore, are fewer than the distance and fewer than n.
+- **More than half of the command's clear tones are heard** in their own slots. A tone of its codeword is *clear* unless it's ignored, or reported as a whine, or its slot is reported as a click.
+
+Otherwise it's `:garbled`, which shows an installer what's lost. NOTES.md has the rule for finding a marker. `hear` and `carry_slots` fail with `:unknown_tone` if a slot has a tone of n or above, and then change nothing.
 
 If messages are sent whole and don't overlap, and nothing is wrong on the tones that you don't ignore but whines that last throughout and clicks:
 - **However heavy that jamming is, every report is of a message that began at that slot, and never names another command,** even if the sender has added commands that you lack, at the same distance.
@@ -174,7 +178,7 @@ Proved of listening, for every codebook and any ignored tones:
 - The promise of delivery also holds whatever was heard before the message. The other promise doesn't: if whines start along with a message, a false command may be delivered just before it.
 - **What's heard on an ignored tone never changes any report.** Slots that differ only there get the same answer, and leave the receiver the same.
 - `Receiver.ignoring` accepts exactly the lists described above, and ignores just their tones. If it refuses a list, the fault that it names is real.
-- `hear` gives a report exactly when NOTES.md says that the marker is found, and it's delivered or garbled as described above, with the right first slot and interference. That's so under any noise.
+- `hear` gives a report exactly when NOTES.md says that the marker is found, and it's delivered or garbled as described above, with the right first slot and interference. That's so under any noise, so **no command is delivered unless more than half of its clear tones were heard.**
 - `hear` refuses just the slots with a tone of n or above, and then changes nothing.
 - A receiver keeps at most 3n + 2 slots. It decodes nothing unless a marker is found.
 

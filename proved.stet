@@ -9,7 +9,7 @@ import ./fit {
 import ./grid { Grid, Jamming, ToneCount, has_bit, low_bits, third }
 import ./mains { Codebook, Decoded, Receiver, Report, SlotError }
 import ./marker { is_heard, is_in_message, is_marked, is_usable, shows_marker }
-import ./receiver { is_verdict, what_is_left_out }
+import ./receiver { is_mostly_heard, is_verdict, what_is_left_out }
 
 part proofs/jamming, proofs/listening
 

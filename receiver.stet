@@ -15,8 +15,8 @@ pub data Delivery { first_slot: Int, command: Size, interference: Interference }
 pub data Loss { first_slot: Int, jamming: Jamming }
 
 // - delivered: a command to act on.
-// - garbled: a marker was found, but its frame is too damaged to trust, or has a command that the
-//   codebook lacks.
+// - garbled: a marker was found, but its frame is too damaged or too little heard to trust, or has
+//   a command that the codebook lacks.
 pub type Report = delivered(Delivery) | garbled(Loss)
 
 Report is Shown {
@@ -140,7 +140,9 @@ fn judge(book: Codebook, ignored: u64, frame: Grid, first_slot: Int) -> Report {
   if book.decode(frame) is :exact(got) | :nearest(got) {
     proof faults_are_missing_or_stray(book.codeword(got.command), frame)
     interference = Interference { ..got.interference, jamming }
-    if is_trusted(book, ignored, interference) {
+    lines = Jamming { ..jamming, tones: jamming.tones | ignored }
+    if is_trusted(book, ignored, interference)
+        and hears_most(book.codeword(got.command), frame, lines) {
       return :delivered(Delivery { first_slot, command: got.command, interference })
     }
   }
@@ -155,6 +157,26 @@ fn is_trusted(book: Codebook, ignored: u64, interference: Interference) -> Bool 
   lines = ignored.count_ones() + interference.jamming.count()
   damage = lines + interference.missing + interference.stray
   damage < book.distance() and damage < book.tones()
+}
+
+// A large distance lets a frame that's nearly silent pass for a command with many tones missing. So
+// more than half of the codeword's tones outside these lines have to be heard.
+fn hears_most(word: [u8], frame: Grid, lines: Jamming) -> Bool {
+  proved require word.size == frame.tones, every tone in word { tone < frame.tones }
+  claim result == is_mostly_heard(word, frame, lines)
+
+  var clear = 0, heard = 0
+  for slot, tone in word {
+    invariant clear == range_list(0, slot).count(done => not is_jammed(lines, word[done], done))
+    invariant heard == range_list(0, slot)
+      .count(done => not is_jammed(lines, word[done], done) and is_heard(frame, word[done], done))
+
+    if has_bit(lines.tones, tone) or has_bit(lines.slots, slot) { continue }
+    clear += 1
+    heard += Int(frame.has(tone, slot))
+  }
+
+  2 * heard > clear
 }
 
 // A frame is delivered as the command that fits its other tones best, if its damage is light

@@ -86,7 +86,26 @@ proof fn message_is_judged(
       prove count_clicks(clicks[2 * n + 2..]) <= count_clicks(clicks)
       sent_fits_best(book, sent.command, frame, jamming)
       no_more_jamming_shows(word, frame, jamming)
+      whole_word_is_mostly_heard(word, frame, frame.jamming())
     }
+  }
+}
+
+// Every clear tone is heard, and it would take a line for each tone to leave none clear.
+proof fn whole_word_is_mostly_heard(word: [u8], frame: Grid, lines: Jamming) {
+  require uses_each_tone_once(word, frame.tones), lines.count() < frame.tones
+  require every slot, tone in word { frame.has(tone, slot) }
+  claim is_mostly_heard(word, frame, lines)
+
+  spec slots = range_list(0, word.size)
+  count_same(
+    slots,
+    slot => not is_jammed(lines, word[slot], slot),
+    slot => not is_jammed(lines, word[slot], slot) and fit.is_heard(frame, word[slot], slot),
+  )
+  count_range(slots, slot => not is_jammed(lines, word[slot], slot))
+  if every slot in 0..frame.tones { is_jammed(lines, word[slot], slot) } {
+    cover_takes_all_lines(word, frame.tones, lines)
   }
 }
 

@@ -33,16 +33,35 @@ fn with_slots(take slots: List<u64>, positions: [Int], heard: u64) -> List<u64> 
 
 fn with_frame(frame: [u64]) -> List<u64> { message[..10] + frame }
 
-test "a message is delivered at its last slot, and a refused slot changes nothing" {
-  refused_at = each(-1..14)
-  var receiver = Receiver.new(four_commands())
+test "a message is delivered at its last slot, unless a slot is refused partway through it" {
+  (refused_at, ignored) = (each(-1..14), each(List<Int>(), [0]))
+  var receiver = Receiver.ignoring(four_commands(), ignored)
   for at, slot in message {
     if at == refused_at {
       expect receiver.hear(16) fails :unknown_tone(number) and number == at
     }
 
-    expect receiver.hear(slot) == if at == 13 { delivered(0, 1) } else { none }
+    expect receiver.hear(slot) == if at == 13 and refused_at <= 0 { delivered(0, 1) } else { none }
   }
+}
+
+test "a slot that's refused between two messages loses neither, and gets no number" {
+  var receiver = Receiver.new(four_commands())
+  expect message.filter_map(slot => receiver.hear(slot)) == [delivered(0, 1)]
+  expect receiver.hear(16) fails :unknown_tone(14)
+  expect message.filter_map(slot => receiver.hear(slot)) == [delivered(14, 1)]
+}
+
+test "a refused slot loses its message, and a click in its place doesn't" {
+  book = Codebook.new(8, 8, 8)
+  sent = book.message(0) + List.filled(5, u64(0)) + book.message(3)
+  var receiver = Receiver.new(book)
+  for slot in sent[..18] { expect receiver.hear(slot) is none }
+  expect receiver.hear(256) fails :unknown_tone(18)
+  expect sent[19..].filter_map(slot => receiver.hear(slot)) == [delivered(30, 3)]
+
+  expect reports(book, with_slots(sent, [18], 255))
+    == [delivered(0, 0, Jamming { slots: 0b1 }), delivered(31, 3)]
 }
 
 test "messages are found on a jammed wire, whenever the receiver starts" {
@@ -183,14 +202,6 @@ test "a refused list is described in words" {
   expect "{IgnoreError.no_such_tone(9)}" == "tone 9 can't be ignored, since it isn't in use"
   expect "{IgnoreError.too_few_left}"
     == "a receiver needs at least two tones that it doesn't ignore"
-}
-
-test "a receiver that ignores a tone still refuses a bad slot" {
-  var receiver = Receiver.ignoring(four_commands(), [0])
-  for at, slot in message {
-    if at == 7 { expect receiver.hear(16) fails :unknown_tone(7) }
-    expect receiver.hear(slot) == if at == 13 { delivered(0, 1) } else { none }
-  }
 }
 
 test "ignored tones count against the distance, so an added command isn't taken for another" {

@@ -46,6 +46,14 @@ fn scramble(edit rng: random.Rng, slots: [u64], tones: [Int]) -> List<u64> {
   slots.map(slot => (slot & ~mask_of(tones)) | mask_of(tones.filter(_ => rng.chance(chance))))
 }
 
+// The detector gives a bad reading for this slot. The caller skips it, or offers it again,
+// corrected.
+data Misreading { at: Int, is_skipped: Bool }
+
+fn refuse(edit receiver: Receiver, number: Int) {
+  expect receiver.hear(u64(1) << 63) fails :unknown_tone(named) and named == number
+}
+
 // Checks rules 9 and 10 of NOTES.md, for a receiver that misses the first `missed` slots.
 fn check_promises(
   book: Codebook,
@@ -54,20 +62,27 @@ fn check_promises(
   clicks: [Int],
   missed: Size,
   ignored: [Int] = [],
+  misreadings: [Misreading] = [],
 ) {
   var receiver = Receiver.ignoring(book, ignored), delivered = List<Sending>()
   var rng = random.new(missed + clicks.sum())
-  for slot in scramble(
-    edit rng,
-    jam(traffic.slots, book.tones(), whines, clicks),
-    ignored,
-  )[missed..] {
-    match receiver.hear(slot) {
+  heard = scramble(edit rng, jam(traffic.slots, book.tones(), whines, clicks), ignored)
+
+  // Where each slot that the receiver has numbered is in the traffic.
+  var accepted = List<Int>()
+  for at in missed..heard.size {
+    if misreadings.first_where(bad => bad.at == at) is some(bad) {
+      refuse(edit receiver, accepted.size)
+      if bad.is_skipped { continue }
+    }
+
+    accepted.push(at)
+    match receiver.hear(heard[at]) {
       none => {}
       some(:delivered(got)) =>
-        delivered.push(Sending { first_slot: missed + got.first_slot, command: got.command })
+        delivered.push(Sending { first_slot: accepted[got.first_slot], command: got.command })
       some(:garbled(lost)) => {
-        expect traffic.sendings.any(sent => sent.first_slot == missed + lost.first_slot)
+        expect traffic.sendings.any(sent => sent.first_slot == accepted[lost.first_slot])
       }
     }
   }
@@ -78,7 +93,12 @@ fn check_promises(
     end = sent.first_slot + 3 * book.tones() + 2
     lines =
       (whines | mask_of(ignored)).count_ones() + clicks.count(at => sent.first_slot <= at < end)
-    if lines < book.distance() and lines <= book.tones() - 2 {
+    is_broken = misreadings.any(
+      bad => sent.first_slot < bad.at < end or (bad.at == sent.first_slot and bad.is_skipped)
+    )
+    if is_broken {
+      expect not delivered.has(sent)
+    } else if lines < book.distance() and lines <= book.tones() - 2 {
       expect delivered.count(got => got == sent) == 1
     }
   }
@@ -113,6 +133,27 @@ test "jamming never misleads, and light jamming loses nothing" (tones: ToneCount
   // The same holds if some of those tones are ignored, and carry anything in place of a whine.
   ignored = whines[..rng.below(1 + min(whines.size, tones - 2))]
   check_promises(book, traffic, mask_of(whines), clicks, missed, ignored)
+}
+
+// With 64 tones, no slot can be refused.
+type FewerTones = Int where 2 <= it <= 63
+
+test "refused slots never mislead, and lose only their own messages" (
+  tones: FewerTones,
+  seed: u64,
+) {
+  var rng = random.new(seed)
+  book = random_sender(edit rng, tones)
+  traffic = random_traffic(edit rng, book, 12)
+  whines = random_lines(edit rng, tones, rng.below(1 + rng.below(tones - 1)))
+  ignored = whines[..rng.below(1 + whines.size)]
+  clicks = random_lines(edit rng, traffic.slots.size, rng.below(4 * tones))
+
+  // Many of them are at a message's edge, where one slot decides whether it's heard whole.
+  edges = traffic.sendings.map(sent => max(sent.first_slot - 1 + rng.below(3), 0))
+  positions = rng.sample(edges, 4) + random_lines(edit rng, traffic.slots.size, rng.below(8))
+  misreadings = Set.of(positions).map(at => Misreading { at, is_skipped: rng.chance(0.5) })
+  check_promises(book, traffic, mask_of(whines), clicks, 0, ignored, misreadings)
 }
 
 test "every jamming of a small message keeps both promises" {
@@ -213,6 +254,25 @@ test "any noise is reported as the plain receiver says" (tones: ToneCount, seed:
     expected = plain_report(book, heard[..at + 1], ignored)
     expect receiver.hear(heard[at]) == expected
     expect second.hear(scrambled) == expected
+  }
+}
+
+test "hiss and refused slots are reported as the plain receiver says" (
+  tones: FewerTones,
+  seed: u64,
+) {
+  var rng = random.new(seed)
+  book = random_sender(edit rng, tones)
+  var wire = Wire.new(Noise { missing_chance: 0.4 * rng.float(), stray_chance: 0.01 })
+  heard = wire.carry_slots(tones, random_traffic(edit rng, book, 4).slots)
+  var receiver = Receiver.new(book), refused_at = 0
+  for at, slot in heard {
+    while rng.below(6 * tones) == 0 {
+      refuse(edit receiver, at)
+      refused_at = at
+    }
+
+    expect receiver.hear(slot) == plain_report(book, heard[..at + 1], refused_at: refused_at)
   }
 }
 

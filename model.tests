@@ -33,11 +33,17 @@ pub fn plain_decode(book: Codebook, heard: Grid, ignored: [Int] = []) -> Decoded
   if fewest == 0 { :exact(winner) } else { :nearest(winner) }
 }
 
-// Says what a receiver reports after the last of these slots.
-pub fn plain_report(book: Codebook, slots: [u64], ignored: [Int] = []) -> Report? {
+// Says what a receiver reports after the last of these slots, which are those that it accepted. If
+// it has refused any, `refused_at` is how many it had accepted by the last refusal.
+pub fn plain_report(
+  book: Codebook,
+  slots: [u64],
+  ignored: [Int] = [],
+  refused_at: Size = 0,
+) -> Report? {
   n = book.tones()
   first_slot = slots.size - (3 * n + 2)
-  if first_slot < 0 { return none }
+  if first_slot < refused_at { return none }
 
   message = slots[first_slot..]
   lines = List.filled_by(n, line => line)

@@ -176,12 +176,13 @@ pub spec fn has_added_to(sender: Codebook, book: Codebook) -> Bool {
     and every command in 0..book.commands() { sender.codeword(command) == book.codeword(command) }
 }
 
-// Rule 9: the report is of a message that began at that slot, and names no other command.
-pub spec fn Scene.has_sent(self, report: Report) -> Bool {
+// Rule 9: the report is of a message that began at that slot, and names no other command. `start`
+// is the receiver's number for the scene's slot 0.
+pub spec fn Scene.has_sent(self, report: Report, start: Int) -> Bool {
   any sent in @sendings {
     match report {
-      :delivered(got) => got.first_slot == sent.first_slot and got.command == sent.command
-      :garbled(lost) => lost.first_slot == sent.first_slot
+      :delivered(got) => got.first_slot == start + sent.first_slot and got.command == sent.command
+      :garbled(lost) => lost.first_slot == start + sent.first_slot
     }
   }
 }
@@ -199,54 +200,106 @@ pub spec fn Scene.is_promised(self, sent: Sending, book: Codebook) -> Bool {
 
 pub spec fn count_clicks(clicks: [Bool]) -> Int { clicks.count(is_click => is_click) }
 
-pub spec fn delivers(report: Report?, sent: Sending) -> Bool {
+pub spec fn delivers(report: Report?, sent: Sending, start: Int) -> Bool {
   report is some(:delivered(got))
-    and got.first_slot == sent.first_slot
+    and got.first_slot == start + sent.first_slot
     and got.command == sent.command
 }
 
-// Gives a new receiver these slots, and returns its answer to each.
+// Rules 9 and 10, for a receiver's answer to each of the scene's slots.
+pub spec fn Scene.keeps_promises(self, answers: [Report?], book: Codebook, start: Int) -> Bool {
+  size = 3 * book.tones() + 2
+  answers.size == @clicks.size
+    and (every answer in answers {
+      if answer is some(report) { @has_sent(report, start) }
+    })
+    // A promised message is delivered at its last slot, and at no other.
+    and every sent in @sendings {
+      if @is_promised(sent, book) {
+        every at, answer in answers {
+          delivers(answer, sent, start) == (at + 1 == sent.first_slot + size)
+        }
+      }
+    }
+}
+
+// Gives these slots to a receiver that remembers none, as a new one does, and returns its answers.
 pub fn listen(take receiver: Receiver, scene: Scene, heard: [u64]) -> List<Report?>
     fails SlotError {
   spec book = (old receiver).book
+  spec start = (old receiver).slots_heard
 
-  proved require receiver.slots_heard == 0, receiver.ignored == scene.ignored
+  proved require receiver.latest.is_empty(), receiver.ignored == scene.ignored
   proved require has_added_to(scene.sender, receiver.book), scene.gives(heard)
 
   spec size = 3 * book.tones() + 2
 
-  claim succeeds and result.size == heard.size
-
-  // Rule 9.
-  claim succeeds and every answer in result {
-    if answer is some(report) { scene.has_sent(report) }
-  }
-
-  // Rule 10: the message is delivered at its last slot, and at no other.
-  claim succeeds and every sent in scene.sendings {
-    if scene.is_promised(sent, book) {
-      every at, answer in result { delivers(answer, sent) == (at + 1 == sent.first_slot + size) }
-    }
-  }
+  claim succeeds and scene.keeps_promises(result, book, start)
 
   var answers = List<Report?>()
   for at, slot in heard {
-    invariant identical(receiver.book, book) and receiver.slots_heard == at and answers.size == at
-    invariant receiver.ignored == scene.ignored
+    invariant identical(receiver.book, book) and receiver.ignored == scene.ignored
+    invariant receiver.slots_heard == start + at and answers.size == at
+    invariant receiver.latest.size == min(at, size)
     invariant is_window(receiver.latest, heard, max(at - size, 0), scene.ignored)
 
     // Each answer is about the message that would end at its slot, and keeps both rules.
-    invariant every done, answer in answers { is_right(answer, book, scene, done + 1 - size) }
+    invariant every done, answer in answers {
+      is_right(answer, book, scene, done + 1 - size, start)
+    }
 
     answer = receiver.hear(slot)
     proof if at + 1 >= size {
-      answer_is_right(answer, book, scene, heard, at + 1 - size, receiver.latest)
+      answer_is_right(answer, book, scene, heard, at + 1 - size, receiver.latest, start)
     }
 
     answers.push(answer)
   }
 
   answers
+}
+
+// Rules 9 and 10 hold again from each refusal to the next, whatever came before. A scene may start
+// and end anywhere in a message, so its first slot can be the refused one, corrected, or the next.
+pub fn listen_after_a_refusal(
+  take receiver: Receiver,
+  bad: u64,
+  scene: Scene,
+  heard: [u64],
+) -> List<Report?> fails SlotError {
+  proved require bad >= 1 << receiver.book.tones(), receiver.ignored == scene.ignored
+  proved require has_added_to(scene.sender, receiver.book), scene.gives(heard)
+  claim succeeds and scene.keeps_promises(result, (old receiver).book, (old receiver).slots_heard)
+
+  _ = receiver.hear(bad) catch _ {}
+  listen(receiver, scene, heard)
+}
+
+// Rule 16: whatever is heard after a refusal, a report is only ever of the slots since then.
+pub fn hear_after_a_refusal(edit receiver: Receiver, bad: u64, slots: [u64]) -> Report?
+    fails SlotError {
+  spec start = (old receiver).slots_heard
+
+  proved require bad >= 1 << receiver.book.tones()
+  claim if succeeds and result is some(report) { first_slot_of(report) >= start }
+
+  _ = receiver.hear(bad) catch _ {}
+  var answer: Report? = none
+  for at, slot in slots {
+    invariant receiver.slots_heard == start + at and receiver.latest.size <= at
+    invariant if answer is some(report) { first_slot_of(report) >= start }
+
+    answer = receiver.hear(slot)
+  }
+
+  answer
+}
+
+pub spec fn first_slot_of(report: Report) -> Int {
+  match report {
+    :delivered(got) => got.first_slot
+    :garbled(lost) => lost.first_slot
+  }
 }
 
 // Rule 10 again, for a receiver that may have heard anything before the message.
@@ -295,7 +348,11 @@ pub fn hear_either(receiver: Receiver, slot: u64, changed: u64) -> ProofOnly<Boo
   claim result
 
   var one = copy receiver, other = copy receiver
-  answer = one.hear(slot) catch _ { return proof_only(changed > low_bits(receiver.book.tones())) }
+  answer = one.hear(slot) catch _ {
+    _ = other.hear(changed) catch _ { return proof_only(identical(one, other)) }
+    return proof_only(false)
+  }
+
   other_answer = other.hear(changed) catch _ { return proof_only(false) }
   prove (slot | receiver.ignored) == (changed | receiver.ignored)
   prove one.latest == other.latest
@@ -321,7 +378,7 @@ pub fn listen_on_a_quiet_wire(book: Codebook, command: Size) -> List<Report?> fa
   require command < book.commands()
   claim succeeds
     and result.size == 3 * book.tones() + 2
-    and delivers(result[result.size - 1], Sending { first_slot: 0, command })
+    and delivers(result[result.size - 1], Sending { first_slot: 0, command }, 0)
 
   heard = book.message(command)
   sent = Sending { first_slot: 0, command }

@@ -37,7 +37,7 @@ pub type Receiver {
   internal readonly latest: List<u64> = [],
   internal readonly slots_heard: Int = 0,
 }
-  claim @latest.size == min(@slots_heard, 3 * @book.tones() + 2)
+  claim @latest.size <= min(@slots_heard, 3 * @book.tones() + 2)
   claim @ignored <= low_bits(@book.tones()) and @ignored.count_ones() <= @book.tones() - 2
   claim every slot in @latest {
     slot <= low_bits(@book.tones()) and (slot | @ignored) == slot
@@ -96,16 +96,16 @@ pub fn Receiver.hear(edit self, slot: u64) -> Report? fails SlotError {
   spec n = (old @book).tones()
 
   claim succeeds == (slot < 1 << n)
-  claim if fails { identical(self, old self) }
+  claim identical(@book, old @book) and @ignored == old @ignored
+  claim if fails { @slots_heard == old @slots_heard and @latest.is_empty() }
   claim if succeeds {
-    identical(@book, old @book)
-      and @ignored == old @ignored
-      and @slots_heard == old @slots_heard + 1
+    @slots_heard == old @slots_heard + 1
+      and @latest.size == min(old @latest.size + 1, 3 * n + 2)
       and @latest == (old @latest + [slot | @ignored])[old @latest.size + 1 - @latest.size..]
   }
 
   claim if succeeds {
-    (result is not none) == (@slots_heard >= 3 * n + 2 and shows_marker(@latest, n))
+    (result is not none) == (@latest.size == 3 * n + 2 and shows_marker(@latest, n))
   }
 
   claim if succeeds and result is some(report) {

@@ -1,12 +1,15 @@
 // Why a receiver keeps rules 9 and 10.
 part of proved
 
-// Both rules, for the answer about the slots from `start` on.
-spec fn is_right(answer: Report?, book: Codebook, scene: Scene, start: Int) -> Bool {
-  (if answer is some(report) { scene.has_sent(report) } else { true })
-    and (if answer is some(:delivered(got)) { got.first_slot == start } else { true })
+// Both rules, for the answer about the scene's slots from `first` on. The receiver numbers the
+// scene's slots from `start`.
+spec fn is_right(answer: Report?, book: Codebook, scene: Scene, first: Int, start: Int) -> Bool {
+  (if answer is some(report) { scene.has_sent(report, start) } else { true })
+    and (if answer is some(:delivered(got)) { got.first_slot == start + first } else { true })
     and every sent in scene.sendings {
-      if sent.first_slot == start and scene.is_promised(sent, book) { delivers(answer, sent) }
+      if sent.first_slot == first and scene.is_promised(sent, book) {
+        delivers(answer, sent, start)
+      }
     }
 }
 
@@ -22,22 +25,23 @@ proof fn answer_is_right(
   book: Codebook,
   scene: Scene,
   heard: [u64],
-  start: Int,
+  first: Int,
   slots: [u64],
+  start: Int,
 ) {
   require has_added_to(scene.sender, book), scene.gives(heard)
-  require slots.size == 3 * book.tones() + 2, is_window(slots, heard, start, scene.ignored)
+  require slots.size == 3 * book.tones() + 2, is_window(slots, heard, first, scene.ignored)
   require (answer is not none) == shows_marker(slots, book.tones())
   require if answer is some(report) {
     Grid.of_slots(slots[2 * book.tones() + 2..]) returns frame
-      and is_verdict(report, book, scene.ignored, frame, start)
+      and is_verdict(report, book, scene.ignored, frame, start + first)
   }
 
-  claim is_right(answer, book, scene, start)
+  claim is_right(answer, book, scene, first, start)
 
-  if answer is not none { marker_starts_a_message(scene, heard, start, slots) }
-  if scene.sendings.first_where(each => each.first_slot == start) is some(sent) {
-    message_is_judged(answer, book, scene, heard, sent, slots, start)
+  if answer is not none { marker_starts_a_message(scene, heard, first, slots) }
+  if scene.sendings.first_where(each => each.first_slot == first) is some(sent) {
+    message_is_judged(answer, book, scene, heard, sent, slots, start + first)
   }
 }
 

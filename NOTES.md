@@ -12,13 +12,14 @@
 6. The interference that I'm told about is what was on the wire, as far as the grid can show it.
 7. A sender and a receiver that ask for the same codebook get the same codewords.
 8. If nothing is sent, fewer jammed lines than there are tones never give an exact match.
-9. If whole messages are sent without overlapping, and nothing is wrong but whines that last throughout and clicks in any slots, however many, every report is of a message that began at that slot, and never names another command. That's so even if the sender has added commands that I lack, and whatever happens on the tones that I ignore.
-10. Whatever happens on the ignored tones, if nothing else is wrong but whines that last throughout and clicks, a message that I hear whole and alone, for a command that I have, is delivered once if the ignored tones, the other whines and its clicks together are fewer than the distance and at most the number of tones less 2.
+9. If whole messages are sent without overlapping, and nothing is wrong but whines that last throughout, clicks in any slots, however many, and refused slots, whether I skip them or offer them again, corrected, every report is of a message that began at that slot, and never names another command. That's so even if the sender has added commands that I lack, and whatever happens on the tones that I ignore.
+10. Whatever happens on the ignored tones, if nothing else is wrong but whines that last throughout and clicks, a message that I hear whole and alone, for a command that I have, is delivered once if the ignored tones, the other whines and its clicks together are fewer than the distance and at most the number of tones less 2, unless a slot is refused partway through it.
 11. A receiver's memory, and its time for a slot, don't grow as it listens. Where no marker is found, that time doesn't depend on the number of commands.
 12. With the same seed, a wire gives the same slots however they're split into runs and frames.
-13. The receiver and the wire refuse a slot with a tone that they don't have, and the refused call changes nothing.
+13. The receiver and the wire refuse a slot with a tone that they don't have. The refused call changes nothing in a wire.
 14. What's heard on an ignored tone never changes any report.
 15. No command is delivered unless more than half of its clear tones were heard in their own slots of the frame. A tone of its codeword is *clear* unless it's ignored, or reported as a whine, or its slot is reported as a click.
+16. No report is of slots from both sides of a refusal. With n tones, there's none, not even garbled, until 3n + 2 more slots have been accepted.
 
 ## Other rules
 - A drowned tone reads as heard, as it does on a threshold detector, so a jammed tone is a full row and a jammed slot is a full column. A row that's only partly lit counts as stray tones, and a tone that fades out counts as missing.
@@ -28,10 +29,10 @@
 - A codebook has at least one command. With just one there can be no tie, so every grid gives that command, and its distance may be more than its tones.
 - On a simulated wire, tones go missing or stray before the jamming is added, so a jammed line is always full. A charger above the tones of the frame or run has no effect.
 - With n tones, a message has 3n + 2 slots: a silent slot, the marker, a silent slot, and the codeword. The marker is every tone twice, rising.
-- After each slot, a receiver judges the latest 3n + 2 as a possible message, whatever it reported before. A tone is usable unless it's ignored, or it's heard in all of them, or either of its marker slots has every tone. There's a report only if at least two of the usable tones, and more than half of them, are heard in both of their marker slots.
+- After each slot, a receiver judges the latest 3n + 2 as a possible message, if none was refused among them, and whatever it reported before. A tone is usable unless it's ignored, or it's heard in all of them, or either of its marker slots has every tone. There's a report only if at least two of the usable tones, and more than half of them, are heard in both of their marker slots.
 - That report is delivered if the last n slots decode to a command, and the ignored tones and those slots' jammed lines, missing tones and stray tones together are fewer than the distance and fewer than n, and rule 15 is met. Otherwise it's garbled, and names no command.
 - A receiver's list of tones to ignore is fixed when it's made, and its order and repeats don't matter. With n tones, it's refused if it has a tone below 0 or of n or above, or else if it leaves fewer than two tones. The error names the first such tone.
 - A receiver judges by the tones that it doesn't ignore. A slot that has all of those counts as having every tone, in the marker and in the frame, and commands are compared on them. An ignored tone is never reported as a whine, or counted as missing or stray.
 - The rule for a line that the signal itself fills goes by those tones too. If all of a frame's slots but one are jammed, and just one of those tones is heard in the clear slot, it isn't reported as a whine. If all of those tones but one are jammed, the one slot that has the last isn't reported as a click.
-- A receiver numbers the slots that it accepts from 0. A report's clicks are numbered from the start of its frame, and jamming elsewhere in the message isn't reported.
+- A receiver numbers the slots that it accepts from 0, and goes on with that numbering after a refusal. A report's clicks are numbered from the start of its frame, and jamming elsewhere in the message isn't reported.
 - The error for a bad slot has its position in the wire's run, or the number that the receiver would have given it.

@@ -51,11 +51,13 @@ With n tones, a message's last n slots are its *frame*. It's `:delivered` if the
 - Its jammed lines, missing tones and stray tones, together with any tones that you ignore, are fewer than the distance and fewer than n.
 - **More than half of the command's clear tones are heard** in their own slots. A tone of its codeword is *clear* unless it's ignored, or reported as a whine, or its slot is reported as a click.
 
-Otherwise it's `:garbled`, which shows an installer what's lost. NOTES.md has the rule for finding a marker. `hear` and `carry_slots` fail with `:unknown_tone` if a slot has a tone of n or above, and then change nothing.
+Otherwise it's `:garbled`, which shows an installer what's lost. NOTES.md has the rule for finding a marker.
 
-If messages are sent whole and don't overlap, and nothing is wrong on the tones that you don't ignore but whines that last throughout and clicks:
+`hear` and `carry_slots` fail with `:unknown_tone` if a slot has a tone of n or above. That changes nothing in a wire, but **after a refusal, a receiver starts afresh.** The refused slot gets no number, and the numbering goes on. There's no report, not even garbled, until 3n + 2 more slots have been accepted.
+
+If messages are sent whole and don't overlap, and nothing is wrong on the tones that you don't ignore but whines that last throughout, clicks and refused slots, which you may skip or offer again, corrected:
 - **However heavy that jamming is, every report is of a message that began at that slot, and never names another command,** even if the sender has added commands that you lack, at the same distance.
-- A message that you hear from its start, for a command that you have, is delivered once if the ignored tones, the other whines and its clicks together are fewer than the distance and at most n − 2.
+- A message that you hear from its start, for a command that you have, is delivered once if the ignored tones, the other whines and its clicks together are fewer than the distance and at most n − 2, unless a slot is refused partway through it.
 
 ### Ignoring a bad tone
 Ignore a tone if a charger whines on it for only part of each mains cycle, or if the wiring swallows it. Neither counts as a whine, so each wrong cell counts as damage, and many messages are garbled or never found. Senders need no change.
@@ -174,12 +176,12 @@ Proved of the decoder, for every codebook and every grid with the same number of
 - With three or more tones, fewer jammed lines than tones, and nothing else wrong, the jamming that's reported is exactly what was in the frame. Past that, different jamming can make the same grid.
 
 Proved of listening, for every codebook and any ignored tones:
-- **Both promises under "Listening to a wire" hold,** for any number of messages, and wherever the receiver starts. The proof assumes that the sender has your tones, your distance and your codeword for each of your commands. That `Codebook.new` gives both ends the same codewords is only tested.
+- **Both promises under "Listening to a wire" hold,** for any number of messages, and wherever the receiver starts. With refusals, they're proved for each stretch from one to the next, and whole runs are tested. The proof assumes that the sender has your tones, your distance and your codeword for each of your commands. That `Codebook.new` gives both ends the same codewords is only tested.
 - The promise of delivery also holds whatever was heard before the message. The other promise doesn't: if whines start along with a message, a false command may be delivered just before it.
 - **What's heard on an ignored tone never changes any report.** Slots that differ only there get the same answer, and leave the receiver the same.
 - `Receiver.ignoring` accepts exactly the lists described above, and ignores just their tones. If it refuses a list, the fault that it names is real.
 - `hear` gives a report exactly when NOTES.md says that the marker is found, and it's delivered or garbled as described above, with the right first slot and interference. That's so under any noise, so **no command is delivered unless more than half of its clear tones were heard.**
-- `hear` refuses just the slots with a tone of n or above, and then changes nothing.
+- `hear` refuses just the slots with a tone of n or above, and gives those no number. **No report is of slots from both sides of a refusal,** under any noise.
 - A receiver keeps at most 3n + 2 slots. It decodes nothing unless a marker is found.
 
 Proved of building and sending:

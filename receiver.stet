@@ -28,9 +28,9 @@ Report is Shown {
   }
 }
 
-// Bit t of `ignored` is set if tone t is ignored. `latest` has the last slots that were heard,
-// oldest first, and no more than a message has. The ignored tones are set in all of them, so the
-// marker and the decoder leave those out, as they do a whine.
+// Bit t of `ignored` is set if tone t is ignored. `latest` has the last slots that were heard
+// with no refusal among or after them, oldest first, and no more than a message has. The ignored
+// tones are set in all of them, so the marker and the decoder leave those out, as they do a whine.
 pub type Receiver {
   internal readonly book: Codebook,
   internal readonly ignored: u64 = 0,
@@ -91,7 +91,8 @@ pub fn Receiver.ignoring(take book: Codebook, tones: [Int]) -> Receiver fails Ig
 }
 
 // Takes the next slot, with bit t set if tone t was heard. Reports the message that ends with it,
-// if there is one.
+// if there is one. After a refusal, nothing is reported until a whole message's worth of slots has
+// been accepted. To keep the message, pass every tone in place of a bad reading.
 pub fn Receiver.hear(edit self, slot: u64) -> Report? fails SlotError {
   spec n = (old @book).tones()
 
@@ -117,7 +118,11 @@ pub fn Receiver.hear(edit self, slot: u64) -> Report? fails SlotError {
   claim if succeeds and result is none { Codebook.decode never called }
 
   tones = @book.tones()
-  if slot > low_bits(tones) { fail :unknown_tone(@slots_heard) }
+  if slot > low_bits(tones) {
+    // The caller may skip this slot, and a frame with a gap in it can read as another command.
+    @latest.clear()
+    fail :unknown_tone(@slots_heard)
+  }
 
   size = message_size(tones)
   if @latest.size == size { @latest.remove(0) }

@@ -59,6 +59,27 @@ If messages are sent whole and don't overlap, and nothing is wrong on the tones 
 - **However heavy that jamming is, every report is of a message that began at that slot, and never names another command,** even if the sender has added commands that you lack, at the same distance.
 - A message that you hear from its start, for a command that you have, is delivered once if the ignored tones, the other whines and its clicks together are fewer than the distance and at most n − 2, unless a slot is refused partway through it.
 
+### One slot for each tick
+**A receiver needs exactly one slot for each tick.** It can't tell that a slot was dropped or heard twice, and the shifted frame may be delivered as another command, with no error. **For a bad or lost reading, pass a slot with every tone,** which counts as a click. Check the reading before you call `hear`, since a refusal loses the message that's under way.
+
+These counts are from bench/slips.stet. It drops or repeats each slot of each message in turn, on a quiet wire, and counts the cases that give another command. `strongest` picks a distance of n for up to n commands, and each of those here suffers.
+
+| Tones | Distance | Commands | Cases | Wrong if dropped | Wrong if heard twice |
+|-:|-:|-:|-:|-:|-:|
+| 4 | 4 | 4 | 56 | 16 | 24 |
+| 4 | 3 | 12 | 168 | 12 | 24 |
+| 8 | 8 | 8 | 208 | 80 | 96 |
+| 8 | 7 | 56 | 1,456 | 0 | 0 |
+| 8 | 6 | 336 | 8,736 | 3,360 | 3,360 |
+| 12 | 12 | 12 | 456 | 192 | 216 |
+| 12 | 11 | 21 | 798 | 0 | 0 |
+| 12 | 10 | 1,320 | 50,160 | 19,800 | 21,120 |
+| 16 | 16 | 16 | 800 | 352 | 384 |
+| 16 | 15 | 240 | 12,000 | 0 | 0 |
+| 17 | 17 | 17 | 901 | 425 | 459 |
+| 17 | 16 | 272 | 14,416 | 6,800 | 7,072 |
+| 17 | 15 | 4,080 | 216,240 | 0 | 0 |
+
 ### Ignoring a bad tone
 Ignore a tone if a charger whines on it for only part of each mains cycle, or if the wiring swallows it. Neither counts as a whine, so each wrong cell counts as damage, and many messages are garbled or never found. Senders need no change.
 

@@ -272,3 +272,17 @@ test "an ignored tone isn't clear" {
   expect reports_ignoring([0, 1], book, with_frame([0, 4, 8, 0])) == [delivered(0, 1)]
   expect reports_ignoring([0, 1], book, with_frame([0, 4, 0, 0])) == [garbled()]
 }
+
+// The rest are limits that README.md gives, where the slots can't show what was sent.
+
+fn commands_in(book: Codebook, slots: [u64]) -> List<Size> {
+  reports(book, slots)
+    .filter_map(report => if report is :delivered(got) { got.command } else { none })
+}
+
+test "a slot that's dropped or heard twice can give another command" {
+  book = Codebook.new(8, 8, 8)
+  sent = book.message(0) + List.filled(26, u64(0))
+  expect commands_in(book, sent[..18] + sent[19..]) == [1]
+  expect commands_in(book, sent[..18] + sent[17..]) == [7]
+}

@@ -107,6 +107,7 @@ That prints `command 42 at slot 0 (no jamming)`.
 - **A message takes 3n + 2 slots,** where a frame takes n. With 8 tones that's 26 in place of 8. A click in any of them counts against the promise of delivery.
 - **Jamming can hide every marker,** and then nothing is reported, not even as garbled. A click in every second slot does that, and so do whines on all tones but one.
 - **Hiss can still fake a message,** mostly by making a real one seem to start at another slot, usually one early or late, where it may read as another command. That's likelier with few tones, or when jamming or ignoring leaves few of them usable. If a false command would be costly, look at the delivery's `interference` before you act. But a fake may show none, above all if you ignore many tones.
+- **A sender that stops partway should stay silent for the rest of that message's slots.** If it starts again at once, the new marker lands in the old frame, which may be delivered as another command. A message that got most of its codeword out may still be delivered, so sending it again can deliver it twice.
 - Neither promise covers messages that overlap or are cut short, or a whine that starts or stops while you listen, unless you ignore its tone.
 
 These counts are from bench/hiss.stet, for 100,000 messages under two chargers and a click in every fourth slot. Hiss is each cell's chance of going missing or stray. A fake is a delivery with the wrong slot or command. A receiver that ignores the chargers' tones gets the same counts.
@@ -220,6 +221,7 @@ Only tested:
 - Adding commands leaves the earlier codewords alone.
 - That `new` succeeds and how many commands fit, which error it gives, and how long it takes.
 - A missing or stray tone uses up no more of the distance than a jammed line does. Every case is tried on six codes of up to five tones, and random ones at all sizes.
+- Under whines and clicks, a message that's cut short and followed by silence gives no other command.
 - Which of a wire's tones go missing or stray and how often, and that it's the same however the slots are split.
 - A receiver's time for a slot, which test/long_listening.sh holds to a loose limit over 50 million slots. Its memory was measured by hand.
 - Which slot an `:unknown_tone` names, that `:no_such_tone` names the first, and the wording of each description.

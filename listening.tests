@@ -156,6 +156,25 @@ test "refused slots never mislead, and lose only their own messages" (
   check_promises(book, traffic, mask_of(whines), clicks, 0, ignored, misreadings)
 }
 
+test "a sender that stops partway and stays silent never misleads" (tones: ToneCount, seed: u64) {
+  var rng = random.new(seed)
+  book = random_sender(edit rng, tones)
+  size = 3 * tones + 2
+  var traffic = random_traffic(edit rng, book, 12)
+  for sent in copy traffic.sendings {
+    stop = size - 1 - rng.below(if rng.chance(0.7) { tones } else { size })
+    for at in stop..size { traffic.slots[sent.first_slot + at] = 0 }
+  }
+
+  whines = mask_of(random_lines(edit rng, tones, rng.below(tones)))
+  clicks = random_lines(edit rng, traffic.slots.size, rng.below(12 * tones))
+  var receiver = Receiver.new(book)
+  for slot in jam(traffic.slots, tones, whines, clicks) {
+    some(:delivered(got)) = receiver.hear(slot) else continue
+    expect traffic.sendings.has(Sending { first_slot: got.first_slot, command: got.command })
+  }
+}
+
 test "every jamming of a small message keeps both promises" {
   set_time_limit(120s)
   (sender, book) = (Codebook.new(3, 2, 6), Codebook.new(3, 2, 3))

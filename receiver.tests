@@ -286,3 +286,13 @@ test "a slot that's dropped or heard twice can give another command" {
   expect commands_in(book, sent[..18] + sent[19..]) == [1]
   expect commands_in(book, sent[..18] + sent[17..]) == [7]
 }
+
+test "a message that's cut short can give another command, unless its sender waits" {
+  book = Codebook.new(8, 6, 336)
+  sent = book.message(11)
+  expect commands_in(book, sent[..20] + sent) == [268, 11]
+  expect reports(book, sent[..20] + List.filled(6, u64(0)) + sent) == [garbled(), delivered(26, 11)]
+
+  // The first try gets through too, if it got far enough.
+  expect commands_in(book, sent[..23] + List.filled(3, u64(0)) + sent) == [11, 11]
+}

@@ -108,7 +108,9 @@ That prints `command 42 at slot 0 (no jamming)`.
 - **Jamming can hide every marker,** and then nothing is reported, not even as garbled. A click in every second slot does that, and so do whines on all tones but one.
 - **Hiss can still fake a message,** mostly by making a real one seem to start at another slot, usually one early or late, where it may read as another command. That's likelier with few tones, or when jamming or ignoring leaves few of them usable. If a false command would be costly, look at the delivery's `interference` before you act. But a fake may show none, above all if you ignore many tones.
 - **A sender that stops partway should stay silent for the rest of that message's slots.** If it starts again at once, the new marker lands in the old frame, which may be delivered as another command. A message that got most of its codeword out may still be delivered, so sending it again can deliver it twice.
-- Neither promise covers messages that overlap or are cut short, or a whine that starts or stops while you listen, unless you ignore its tone.
+- **Unsteady chargers can still fake a command on an idle wire, above all with few tones,** and may do it in every mains cycle. With 4 tones, two of them and a dimmer can, and with 8, three can. Ignore their tones.
+- **Other tones or another distance won't keep two systems apart.** A neighbor's messages with 7 tones can work a receiver with 8, and codebooks with the same tones can share codewords.
+- Neither promise covers messages that overlap or are cut short, or a whine that starts or stops while you listen, unless you ignore its tone. Two messages that overlap can give a third command, and such a whine can give a false one just before a real message.
 
 These counts are from bench/hiss.stet, for 100,000 messages under two chargers and a click in every fourth slot. Hiss is each cell's chance of going missing or stray. A fake is a delivery with the wrong slot or command. A receiver that ignores the chargers' tones gets the same counts.
 

@@ -296,3 +296,21 @@ test "a message that's cut short can give another command, unless its sender wai
   // The first try gets through too, if it got far enough.
   expect commands_in(book, sent[..23] + List.filled(3, u64(0)) + sent) == [11, 11]
 }
+
+test "unsteady chargers and a dimmer can still fake a command on an idle wire" {
+  // Tones 1 and 3 whine for part of each cycle, and every fourth slot is a click.
+  two: List<u64> = [15, 2, 2, 2, 15, 10, 10, 8, 15, 8, 2, 2]
+  heard = List.filled_by(48, at => two[at % 12])
+  expect commands_in(four_commands(), heard) == [2, 3, 2, 3, 2]
+  expect reports_ignoring([1, 3], four_commands(), heard).is_empty()
+
+  // Tones 0, 1 and 6 do, and every third slot is a click.
+  three: List<u64> = [255, 3, 2, 255, 0, 0, 255, 65, 65, 255, 67, 67]
+  expect commands_in(Codebook.new(8, 8, 8), List.filled_by(48, at => three[at % 12])) == [7, 7]
+}
+
+test "other tones or another distance don't keep two systems apart" {
+  (book, silence) = (Codebook.new(8, 6, 336), List.filled(26, u64(0)))
+  expect commands_in(book, Codebook.new(7, 6, 42).message(0) + silence) == [2]
+  expect commands_in(book, Codebook.new(8, 8, 8).message(0)) == [0]
+}

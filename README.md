@@ -116,10 +116,10 @@ These counts are from bench/hiss.stet, for 100,000 messages under two chargers a
 
 | Tones | Distance | Hiss | Delivered | Fakes | Fakes on a wire that's idle for as long |
 |-:|-:|-:|-:|-:|-:|
-| 8 | 8 | 0.01 | 99,836 | 62 | 0 |
-| 8 | 8 | 0.05 | 87,060 | 1,086 | 13 |
-| 8 | 7 | 0.01 | 99,280 | 15 | 0 |
-| 8 | 7 | 0.05 | 71,218 | 156 | 2 |
+| 8 | 8 | 0.01 | 99,808 | 62 | 0 |
+| 8 | 8 | 0.05 | 86,712 | 1,054 | 0 |
+| 8 | 7 | 0.01 | 99,251 | 14 | 0 |
+| 8 | 7 | 0.05 | 71,094 | 143 | 0 |
 | 16 | 15 | 0.01 | 99,996 | 1 | 0 |
 | 16 | 15 | 0.05 | 53,555 | 0 | 0 |
 

@@ -1,7 +1,7 @@
 # Notes
 
 ## Open questions
-- **Should an ignored tone count against the distance when a frame is judged?** The request to ignore tones doesn't say. Here it counts as one jammed line, because it hides as much of a codeword as a whine does, and rule 9 would fail otherwise. With 4 tones at distance 3, a receiver that has 4 commands and ignores tones 0 and 1 would take the sender's added command 5 for its own command 0, even on a quiet wire. The price is that a receiver which ignores as many tones as the distance delivers nothing, and reports each message that it finds as garbled.
+None.
 
 ## Rules that always hold
 1. Every codeword uses each tone exactly once.
@@ -31,6 +31,7 @@
 - With n tones, a message has 3n + 2 slots: a silent slot, the marker, a silent slot, and the codeword. The marker is every tone twice, rising.
 - After each slot, a receiver judges the latest 3n + 2 as a possible message, if none was refused among them, and whatever it reported before. A tone is usable unless it's ignored, or it's heard in all of them, or either of its marker slots has every tone. There's a report only if at least two of the usable tones, and more than half of them, are heard in both of their marker slots.
 - That report is delivered if the last n slots decode to a command, and the ignored tones and those slots' jammed lines, missing tones and stray tones together are fewer than the distance and fewer than n, and rule 15 is met. Otherwise it's garbled, and names no command.
+- An ignored tone counts as one jammed line against the distance, because it hides as much of a codeword as a whine does.
 - A receiver's list of tones to ignore is fixed when it's made, and its order and repeats don't matter. With n tones, it's refused if it has a tone below 0 or of n or above, or else if it leaves fewer than two tones. The error names the first such tone.
 - A receiver judges by the tones that it doesn't ignore. A slot that has all of those counts as having every tone, in the marker and in the frame, and commands are compared on them. An ignored tone is never reported as a whine, or counted as missing or stray.
 - The rule for a line that the signal itself fills goes by those tones too. If all of a frame's slots but one are jammed, and just one of those tones is heard in the clear slot, it isn't reported as a whine. If all of those tones but one are jammed, the one slot that has the last isn't reported as a click.

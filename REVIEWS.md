@@ -31,3 +31,9 @@ Like the five above, each follows the rules as written, needs no hiss, and has a
 6. **One slot is refused, lost or heard twice.** With 8 tones, distance 8 and 8 commands, send command 0 and then silence, and have the detector give 256 for slot 18. `hear` refuses it, as it should. If the caller carries on, the rest of the frame is a slot early, and command 1 is delivered with just 1 missing tone. Passing 0 in its place gives command 0. A slot that's lost to clock drift does the same with no error, and hearing slot 17 twice gives command 7. Of that codebook's 208 ways to lose one slot of a message, 88 give a wrong command, and so do 3,360 of 8,736 at distance 6. None did with 8 tones at distance 7, or 16 at distance 15. But `strongest` picks distance 8 for up to 8 commands, as in the demo. README.md warns of a shifted frame only for `decode`. Should it tell callers to pass one slot for each tick, even after a refusal, and which codebooks suffer?
 7. **An idle wire gives a command in every mains cycle.** With 8 tones, distance 7 and 56 commands, send nothing. In each cycle of 12 slots, have tone 1 whine in slots 3 to 7, tone 7 in slots 2 to 6, and clicks in slots 0, 3, 6 and 9. Command 33 is delivered at slots 1, 13, 25 and so on, 998 times in 12,000 slots, each with 4 missing tones. This is gap 1's noise, but it needs no sender and never stops. Ignoring tones 1 and 7 cures it. Of 60,000 random houses with two such chargers and a click every 3 to 8 slots, 4 did it with that codebook, 74 at distance 8, and none with 16 tones at distance 15. One such charger never did. README.md says only that such chargers lose messages, and that the promises don't cover them. Should it say that they can also switch things on?
 8. **A second system on the same wiring.** The receiver has 8 tones, distance 7 and 56 commands, and a neighbor's sender has 6 tones, distance 4 and 120 commands. On a quiet wire, each of the 120 messages, followed by silence, is delivered as a command. Command 0 comes as command 4 with 6 missing tones, from a frame in which only two tones were heard. README.md says that both ends need the same tones, but not that other tones won't keep two systems apart. Is a warning enough?
+
+## The owner's answers to gaps 1 to 8
+- Gaps 1 to 4 are accepted as limits.
+- Gap 5, and gap 6's slot that's lost or heard twice, keep their answers. README.md says what senders and callers should do.
+- Gap 6's refused slot is mended by rule 16 of NOTES.md.
+- The inputs of gaps 7 and 8 are now garbled, by rule 15. Other inputs of both kinds still give a command, and README.md gives those as limits.

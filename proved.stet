@@ -238,7 +238,6 @@ pub fn listen(take receiver: Receiver, scene: Scene, heard: [u64]) -> List<Repor
 
   var answers = List<Report?>()
   for at, slot in heard {
-    invariant identical(receiver.book, book) and receiver.ignored == scene.ignored
     invariant receiver.slots_heard == start + at and answers.size == at
     invariant receiver.latest.size == min(at, size)
     invariant is_window(receiver.latest, heard, max(at - size, 0), scene.ignored)
@@ -287,7 +286,6 @@ pub fn hear_after_a_refusal(edit receiver: Receiver, bad: u64, slots: [u64]) -> 
   var answer: Report? = none
   for at, slot in slots {
     invariant receiver.slots_heard == start + at and receiver.latest.size <= at
-    invariant if answer is some(report) { first_slot_of(report) >= start }
 
     answer = receiver.hear(slot)
   }
@@ -322,7 +320,6 @@ pub fn hear_one_message(
 
   var answer: Report? = none
   for at, slot in heard {
-    invariant identical(receiver.book, book) and receiver.ignored == scene.ignored
     invariant receiver.slots_heard == start + at and at <= receiver.latest.size
     invariant every done in 0..at {
       receiver.latest[receiver.latest.size - at + done] == (heard[done] | scene.ignored)

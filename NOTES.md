@@ -12,7 +12,7 @@ None.
 6. The interference that I'm told about is what was on the wire, as far as the grid can show it.
 7. A sender and a receiver that ask for the same codebook get the same codewords.
 8. If nothing is sent, fewer jammed lines than there are tones never give an exact match.
-9. If whole messages are sent without overlapping, and nothing is wrong but whines that last throughout, clicks in any slots, however many, and refused slots, whether I skip them or offer them again, corrected, every report is of a message that began at that slot, and never names another command. That's so even if the sender has added commands that I lack, and whatever happens on the tones that I ignore.
+9. If whole messages are sent without overlapping, and nothing is wrong but whines that last throughout, clicks in any slots, however many, and refused slots, every report is of a message that began at that slot, and never names another command. That's so even if the sender has added commands that I lack, whatever happens on the tones that I ignore, and whether I skip a refused slot or offer it again, corrected.
 10. Whatever happens on the ignored tones, if nothing else is wrong but whines that last throughout and clicks, a message that I hear whole and alone, for a command that I have, is delivered once if the ignored tones, the other whines and its clicks together are fewer than the distance and at most the number of tones less 2, unless a slot is refused partway through it.
 11. A receiver's memory, and its time for a slot, don't grow as it listens. Where no marker is found, that time doesn't depend on the number of commands.
 12. With the same seed, a wire gives the same slots however they're split into runs and frames.
@@ -29,7 +29,7 @@ None.
 - A codebook has at least one command. With just one there can be no tie, so every grid gives that command, and its distance may be more than its tones.
 - On a simulated wire, tones go missing or stray before the jamming is added, so a jammed line is always full. A charger above the tones of the frame or run has no effect.
 - With n tones, a message has 3n + 2 slots: a silent slot, the marker, a silent slot, and the codeword. The marker is every tone twice, rising.
-- After each slot, a receiver judges the latest 3n + 2 as a possible message, if none was refused among them, and whatever it reported before. A tone is usable unless it's ignored, or it's heard in all of them, or either of its marker slots has every tone. There's a report only if at least two of the usable tones, and more than half of them, are heard in both of their marker slots.
+- After each slot, a receiver judges the latest 3n + 2 as a possible message, whatever it reported before, unless it refused a slot partway through them. A tone is usable unless it's ignored, or it's heard in all of them, or either of its marker slots has every tone. There's a report only if at least two of the usable tones, and more than half of them, are heard in both of their marker slots.
 - That report is delivered if the last n slots decode to a command, and the ignored tones and those slots' jammed lines, missing tones and stray tones together are fewer than the distance and fewer than n, and rule 15 is met. Otherwise it's garbled, and names no command.
 - An ignored tone counts as one jammed line against the distance, because it hides as much of a codeword as a whine does.
 - A receiver's list of tones to ignore is fixed when it's made, and its order and repeats don't matter. With n tones, it's refused if it has a tone below 0 or of n or above, or else if it leaves fewer than two tones. The error names the first such tone.

@@ -28,9 +28,9 @@ Report is Shown {
   }
 }
 
-// Bit t of `ignored` is set if tone t is ignored. `latest` has the last slots that were heard
-// with no refusal among or after them, oldest first, and no more than a message has. The ignored
-// tones are set in all of them, so the marker and the decoder leave those out, as they do a whine.
+// Bit t of `ignored` is set if tone t is ignored. `latest` has the last slots that were heard since
+// any refusal, oldest first, and no more than a message has. The ignored tones are set in all of
+// them, so the marker and the decoder leave those out, as they do a whine.
 pub type Receiver {
   internal readonly book: Codebook,
   internal readonly ignored: u64 = 0,

@@ -5,13 +5,14 @@ const message: List<u64> = [0, 1, 1, 2, 2, 4, 4, 8, 8, 0, 2, 4, 8, 1]
 
 fn four_commands() -> Codebook { Codebook.new(4, 4, 4) }
 
-fn reports(book: Codebook, slots: [u64]) -> List<Report> {
-  var receiver = Receiver.new(book)
-  slots.filter_map(slot => receiver.hear(slot))
-}
+// Without a list to ignore, the receiver comes from `Receiver.new`.
+fn reports(book: Codebook, slots: [u64], ignoring: [Int]? = none) -> List<Report> {
+  var receiver = if ignoring is some(tones) {
+    Receiver.ignoring(book, tones)
+  } else {
+    Receiver.new(book)
+  }
 
-fn reports_ignoring(tones: [Int], book: Codebook, slots: [u64]) -> List<Report> {
-  var receiver = Receiver.ignoring(book, tones)
   slots.filter_map(slot => receiver.hear(slot))
 }
 
@@ -20,11 +21,15 @@ fn delivered(
   command: Size,
   jamming: Jamming = Jamming {},
   missing: Size = 0,
+  stray: Size = 0,
 ) -> Report {
-  :delivered(Delivery { first_slot, command, interference: Interference { jamming, missing } })
+  interference = Interference { jamming, missing, stray }
+  :delivered(Delivery { first_slot, command, interference })
 }
 
-fn garbled(jamming: Jamming = Jamming {}) -> Report { :garbled(Loss { first_slot: 0, jamming }) }
+fn garbled(first_slot: Int, jamming: Jamming = Jamming {}) -> Report {
+  :garbled(Loss { first_slot, jamming })
+}
 
 fn with_slots(take slots: List<u64>, positions: [Int], heard: u64) -> List<u64> {
   for at in positions { slots[at] = heard }
@@ -98,31 +103,29 @@ test "a marker needs two of the usable tones, and more than half of them" {
 
 test "a frame whose damage reaches the distance is garbled" {
   book = four_commands()
-  interference = Interference { jamming: Jamming {}, missing: 1, stray: 2 }
-  expect reports(book, with_frame([0, 5, 9, 1]))
-    == [:delivered(Delivery { first_slot: 0, command: 1, interference })]
-  expect reports(book, with_frame([0, 5, 9, 5])) == [garbled()]
-  expect reports(book, with_frame([0, 0, 0, 0])) == [garbled()]
+  expect reports(book, with_frame([0, 5, 9, 1])) == [delivered(0, 1, missing: 1, stray: 2)]
+  expect reports(book, with_frame([0, 5, 9, 5])) == [garbled(0)]
+  expect reports(book, with_frame([0, 0, 0, 0])) == [garbled(0)]
   expect reports(book, with_slots(message.map(slot => slot | 0b11), [10, 11], 15))
-    == [garbled(Jamming { tones: 0b11, slots: 0b11 })]
+    == [garbled(0, Jamming { tones: 0b11, slots: 0b11 })]
 }
 
 test "a command that the receiver lacks is garbled, though another is nearest" {
   (sender, book) = (Codebook.new(4, 3, 12), Codebook.new(4, 3, 4))
   heard = with_slots(sender.message(4).map(slot => slot | 0b10), [10], 15)
-  expect reports(book, heard) == [garbled(Jamming { tones: 0b10, slots: 0b1 })]
+  expect reports(book, heard) == [garbled(0, Jamming { tones: 0b10, slots: 0b1 })]
   expect book.decode(Grid.of_slots(heard[10..])) is :nearest(got) and got.command == 2
 }
 
 test "a lone command isn't made out of silence, however large its distance" {
   book = Codebook.new(4, 9, 1)
   expect reports(book, book.message(0)) == [delivered(0, 0)]
-  expect reports(book, with_slots(book.message(0), [10, 11, 12, 13], 0)) == [garbled()]
+  expect reports(book, with_slots(book.message(0), [10, 11, 12, 13], 0)) == [garbled(0)]
 }
 
 test "a report is described in words" {
   expect "{delivered(5, 42, Jamming { tones: 0b100 })}" == "command 42 at slot 5 (whine on tone 2)"
-  expect "{garbled(Jamming { slots: 0b11 })}" == "garbled at slot 0 (clicks in slots 0, 1)"
+  expect "{garbled(0, Jamming { slots: 0b11 })}" == "garbled at slot 0 (clicks in slots 0, 1)"
 }
 
 test "a tone is a whine only if it's heard in every slot of the message" {
@@ -140,13 +143,13 @@ test "a message gets through swallowed tones only if those are ignored" {
   book = four_commands()
   swallowed: List<u64> = [0, 0, 0, 0, 0, 4, 4, 8, 8, 0, 0, 4, 8, 0]
   expect reports(book, swallowed).is_empty()
-  expect reports_ignoring([], book, swallowed).is_empty()
-  expect reports_ignoring([2, 3], book, swallowed).is_empty()
+  expect reports(book, swallowed, ignoring: []).is_empty()
+  expect reports(book, swallowed, ignoring: [2, 3]).is_empty()
 
   // The list's order and repeats don't matter.
   tones: List<Int> = each([0, 1], [1, 0, 1])
   for heard in [swallowed, message, message.map(slot => slot | 0b11)] {
-    expect reports_ignoring(tones, book, heard) == [delivered(0, 1)]
+    expect reports(book, heard, ignoring: tones) == [delivered(0, 1)]
   }
 }
 
@@ -154,8 +157,8 @@ test "chargers that whine for part of a frame garble it, unless their tones are 
   book = Codebook.new(8, 7, 56)
   var heard = book.message(42)
   for at in 19..=24 { heard[at] |= 0b100100 }
-  expect reports(book, heard) == [garbled()]
-  expect reports_ignoring([2, 5], book, heard) == [delivered(0, 42)]
+  expect reports(book, heard) == [garbled(0)]
+  expect reports(book, heard, ignoring: [2, 5]) == [delivered(0, 42)]
 }
 
 test "a whine is reported only on a tone that isn't ignored" {
@@ -166,24 +169,23 @@ test "a whine is reported only on a tone that isn't ignored" {
   })
 
   heard = wire.carry_slots(8, List.filled(5, u64(0)) + book.message(42))
-  expect reports_ignoring([2], book, heard)
+  expect reports(book, heard, ignoring: [2])
     == [delivered(5, 42, Jamming { tones: 0b100000, slots: 0b01000100 })]
 }
 
 test "a slot with all of the other tones is a click, in the frame and in the marker" {
   (book, click) = (four_commands(), u64(each(14, 15)))
-  expect reports_ignoring([0], book, with_slots(message, [11], click))
+  expect reports(book, with_slots(message, [11], click), ignoring: [0])
     == [delivered(0, 1, Jamming { slots: 0b10 })]
-  expect reports_ignoring([0], book, with_slots(message, [3, 5], click)).is_empty()
+  expect reports(book, with_slots(message, [3, 5], click), ignoring: [0]).is_empty()
 }
 
 test "only the other tones are counted as missing or stray" {
   book = four_commands()
-  interference = Interference { jamming: Jamming {}, missing: 1, stray: 1 }
-  expect reports_ignoring([0], book, with_frame([3, 5, 8, 0])) == [delivered(0, 1)]
-  expect reports_ignoring([0], book, with_frame([0, 6, 8, 1]))
-    == [:delivered(Delivery { first_slot: 0, command: 1, interference })]
-  expect reports_ignoring([0], book, with_frame([1, 0, 1, 0])) == [garbled()]
+  expect reports(book, with_frame([3, 5, 8, 0]), ignoring: [0]) == [delivered(0, 1)]
+  expect reports(book, with_frame([0, 6, 8, 1]), ignoring: [0])
+    == [delivered(0, 1, missing: 1, stray: 1)]
+  expect reports(book, with_frame([1, 0, 1, 0]), ignoring: [0]) == [garbled(0)]
 }
 
 test "a list to ignore is refused if it has an unknown tone, or leaves fewer than two" {
@@ -195,7 +197,7 @@ test "a list to ignore is refused if it has an unknown tone, or leaves fewer tha
 
   two_tones = Codebook.new(2, 2, 2)
   expect Receiver.ignoring(two_tones, [each(0, 1)]) fails :too_few_left
-  expect reports_ignoring([], two_tones, two_tones.message(1)) == [delivered(0, 1)]
+  expect reports(two_tones, two_tones.message(1), ignoring: []) == [delivered(0, 1)]
 }
 
 test "a refused list is described in words" {
@@ -207,26 +209,26 @@ test "a refused list is described in words" {
 test "ignored tones count against the distance, so an added command isn't taken for another" {
   // On tones 2 and 3, command 5 is two cells from command 0, and four from the rest.
   (sender, book) = (Codebook.new(4, 3, 12), Codebook.new(4, 3, 4))
-  expect reports_ignoring([0, 1], book, sender.message(5)) == [garbled()]
-  expect reports_ignoring([0, 1], book, sender.message(0)) == [delivered(0, 0)]
+  expect reports(book, sender.message(5), ignoring: [0, 1]) == [garbled(0)]
+  expect reports(book, sender.message(0), ignoring: [0, 1]) == [delivered(0, 0)]
 
   weak = Codebook.new(4, 2, 2)
-  expect reports_ignoring([0, 1], weak, weak.message(0)) == [garbled()]
+  expect reports(weak, weak.message(0), ignoring: [0, 1]) == [garbled(0)]
 }
 
 test "ignoring a tone doesn't make a lone command out of silence" {
   book = Codebook.new(4, 9, 1)
-  expect reports_ignoring([0], book, with_slots(book.message(0), [10, 11, 12, 13], 0))
-    == [garbled()]
+  expect reports(book, with_slots(book.message(0), [10, 11, 12, 13], 0), ignoring: [0])
+    == [garbled(0)]
 }
 
 test "a line that the signal fills isn't reported when a tone is ignored" {
   book = four_commands()
-  expect reports_ignoring([0], book, with_frame([2, 14, 14, 14]))
-    == [garbled(Jamming { slots: 0b1110 })]
-  expect reports_ignoring([0], book, with_frame([14, 14, 14, 1]))
-    == [garbled(Jamming { slots: 0b0111 })]
-  expect reports_ignoring([0], book, with_frame([6, 6, 14, 6]))
+  expect reports(book, with_frame([2, 14, 14, 14]), ignoring: [0])
+    == [garbled(0, Jamming { slots: 0b1110 })]
+  expect reports(book, with_frame([14, 14, 14, 1]), ignoring: [0])
+    == [garbled(0, Jamming { slots: 0b0111 })]
+  expect reports(book, with_frame([6, 6, 14, 6]), ignoring: [0])
     == [delivered(0, 1, Jamming { tones: 0b0110 })]
 }
 
@@ -235,27 +237,27 @@ test "two unsteady chargers and a dimmer on an idle wire give garbled reports, a
   heard = List.filled_by(12_000, at => cycle[at % 12])
   jamming = Jamming { slots: 0b100100 }
   expect reports(Codebook.new(8, 7, 56), heard)
-    == List.filled_by(998, cycles => Report.garbled(Loss { first_slot: 1 + 12 * cycles, jamming }))
+    == List.filled_by(998, cycles => garbled(1 + 12 * cycles, jamming))
 }
 
 test "the messages of a neighbor with 6 tones are garbled" {
   (neighbor, book) = (Codebook.new(6, 4, 120), Codebook.new(8, 7, 56))
   for command in 0..120 {
-    expect reports(book, neighbor.message(command) + List.filled(26, u64(0))) == [garbled()]
+    expect reports(book, neighbor.message(command) + List.filled(26, u64(0))) == [garbled(0)]
   }
 }
 
 test "a command is delivered only if more than half of its clear tones are heard" {
   book = four_commands()
   expect reports(book, with_frame([2, 4, 8, 0])) == [delivered(0, 1, missing: 1)]
-  expect reports(book, with_frame([2, 4, 0, 0])) == [garbled()]
+  expect reports(book, with_frame([2, 4, 0, 0])) == [garbled(0)]
 }
 
 test "a tone under a click or a whine isn't clear" {
   book = four_commands()
   expect reports(book, with_frame([15, 4, 8, 0]))
     == [delivered(0, 1, Jamming { slots: 0b1 }, missing: 1)]
-  expect reports(book, with_frame([15, 15, 8, 0])) == [garbled(Jamming { slots: 0b11 })]
+  expect reports(book, with_frame([15, 15, 8, 0])) == [garbled(0, Jamming { slots: 0b11 })]
   expect reports(book, with_frame([15, 15, 15, 1])) == [delivered(0, 1, Jamming { slots: 0b111 })]
   expect reports(book, with_frame([3, 5, 1, 1]))
     == [delivered(0, 1, Jamming { tones: 0b1 }, missing: 1)]
@@ -268,9 +270,9 @@ test "a whine and a click that cover the same tone leave the other three clear" 
 
 test "an ignored tone isn't clear" {
   book = four_commands()
-  expect reports_ignoring([0], book, with_frame([2, 4, 0, 0])) == [delivered(0, 1, missing: 1)]
-  expect reports_ignoring([0, 1], book, with_frame([0, 4, 8, 0])) == [delivered(0, 1)]
-  expect reports_ignoring([0, 1], book, with_frame([0, 4, 0, 0])) == [garbled()]
+  expect reports(book, with_frame([2, 4, 0, 0]), ignoring: [0]) == [delivered(0, 1, missing: 1)]
+  expect reports(book, with_frame([0, 4, 8, 0]), ignoring: [0, 1]) == [delivered(0, 1)]
+  expect reports(book, with_frame([0, 4, 0, 0]), ignoring: [0, 1]) == [garbled(0)]
 }
 
 // The rest are limits that README.md gives, where the slots can't show what was sent.
@@ -291,7 +293,8 @@ test "a message that's cut short can give another command, unless its sender wai
   book = Codebook.new(8, 6, 336)
   sent = book.message(11)
   expect commands_in(book, sent[..20] + sent) == [268, 11]
-  expect reports(book, sent[..20] + List.filled(6, u64(0)) + sent) == [garbled(), delivered(26, 11)]
+  expect reports(book, sent[..20] + List.filled(6, u64(0)) + sent)
+    == [garbled(0), delivered(26, 11)]
 
   // The first try gets through too, if it got far enough.
   expect commands_in(book, sent[..23] + List.filled(3, u64(0)) + sent) == [11, 11]
@@ -302,7 +305,7 @@ test "unsteady chargers and a dimmer can still fake a command on an idle wire" {
   two: List<u64> = [15, 2, 2, 2, 15, 10, 10, 8, 15, 8, 2, 2]
   heard = List.filled_by(48, at => two[at % 12])
   expect commands_in(four_commands(), heard) == [2, 3, 2, 3, 2]
-  expect reports_ignoring([1, 3], four_commands(), heard).is_empty()
+  expect reports(four_commands(), heard, ignoring: [1, 3]).is_empty()
 
   // Tones 0, 1 and 6 do, and every third slot is a click.
   three: List<u64> = [255, 3, 2, 255, 0, 0, 255, 65, 65, 255, 67, 67]

@@ -38,6 +38,120 @@ fn with_slots(take slots: List<u64>, positions: [Int], heard: u64) -> List<u64> 
 
 fn with_frame(frame: [u64]) -> List<u64> { message[..10] + frame }
 
+fn commands_in(book: Codebook, slots: [u64]) -> List<Size> {
+  reports(book, slots)
+    .filter_map(report => if report is :delivered(got) { got.command } else { none })
+}
+
+// ---- Finding messages by their markers.
+
+test "messages are found on a jammed wire, whenever the receiver starts" {
+  book = Codebook.new(8, 7, 56)
+  sent = List.filled(5, u64(0)) + book.message(42) + book.message(42) + [0, 0, 0] + book.message(7)
+  var wire = Wire.new(Noise {
+    chargers: [Charger { tone: 2 }, Charger { tone: 5 }],
+    dimmers: [Dimmer { period: 4, delay: 1 }],
+  })
+
+  heard = wire.carry_slots(8, sent)
+  first = Jamming { tones: 0b100100, slots: 0b01000100 }
+  second = Jamming { ..first, slots: 0b00010001 }
+  third = Jamming { ..first, slots: 0b10001000 }
+  expect reports(book, heard)
+    == [delivered(5, 42, first), delivered(31, 42, second), delivered(60, 7, third)]
+  expect reports(book, heard[6..]) == [delivered(25, 42, second), delivered(54, 7, third)]
+}
+
+test "a marker needs two of the usable tones, and more than half of them" {
+  book = four_commands()
+  expect reports(book, with_slots(message, [1], 0)) == [delivered(0, 1)]
+  expect reports(book, with_slots(message, [1, 3], 0)).is_empty()
+  expect reports(book, with_slots(message, [1, 3], 15)) == [delivered(0, 1)]
+  expect reports(book, with_slots(message, [1, 3, 5], 15)).is_empty()
+}
+
+test "a tone is a whine only if it's heard in every slot of the message" {
+  // Tone 2 loses its marker and tone 3 is clicked, so the marker is found only if tone 0 counts.
+  var heard = with_slots(message, [5], 0).map(slot => slot | 0b1)
+  heard[7] = 15
+  expect reports(four_commands(), heard).is_empty()
+
+  gap = each(0, 3, 4, 5, 6, 9, 10, 11, 12, 13)
+  heard[gap] &= ~u64(1)
+  expect reports(four_commands(), heard).size == 1
+}
+
+test "jamming that makes up a frame on an idle wire gives no report" {
+  book = Codebook.new(8, 8, 8)
+  heard = List.filled_by(1000, slot => if slot % 8 < 4 { u64(255) } else { 15 })
+  expect reports(book, heard).is_empty()
+  expect book.decode(Grid.of_slots(heard[..8])) is :exact(got) and got.command == 4
+}
+
+// ---- Damage has to be less than the distance, and less than the number of tones.
+
+test "a frame whose damage reaches the distance is garbled" {
+  book = four_commands()
+  expect reports(book, with_frame([0, 5, 9, 1])) == [delivered(0, 1, missing: 1, stray: 2)]
+  expect reports(book, with_frame([0, 5, 9, 5])) == [garbled(0)]
+  expect reports(book, with_frame([0, 0, 0, 0])) == [garbled(0)]
+  expect reports(book, with_slots(message.map(slot => slot | 0b11), [10, 11], 15))
+    == [garbled(0, Jamming { tones: 0b11, slots: 0b11 })]
+}
+
+test "a command that the receiver lacks is garbled, though another is nearest" {
+  (sender, book) = (Codebook.new(4, 3, 12), Codebook.new(4, 3, 4))
+  heard = with_slots(sender.message(4).map(slot => slot | 0b10), [10], 15)
+  expect reports(book, heard) == [garbled(0, Jamming { tones: 0b10, slots: 0b1 })]
+  expect book.decode(Grid.of_slots(heard[10..])) is :nearest(got) and got.command == 2
+}
+
+test "a lone command isn't made out of silence, however large its distance" {
+  book = Codebook.new(4, 9, 1)
+  expect reports(book, book.message(0)) == [delivered(0, 0)]
+  expect reports(book, with_slots(book.message(0), [10, 11, 12, 13], 0)) == [garbled(0)]
+}
+
+// ---- Most of a command's clear tones have to be heard (rule 15 of NOTES.md).
+
+test "a command is delivered only if more than half of its clear tones are heard" {
+  book = four_commands()
+  expect reports(book, with_frame([2, 4, 8, 0])) == [delivered(0, 1, missing: 1)]
+  expect reports(book, with_frame([2, 4, 0, 0])) == [garbled(0)]
+}
+
+test "a tone under a click or a whine isn't clear" {
+  book = four_commands()
+  expect reports(book, with_frame([15, 4, 8, 0]))
+    == [delivered(0, 1, Jamming { slots: 0b1 }, missing: 1)]
+  expect reports(book, with_frame([15, 15, 8, 0])) == [garbled(0, Jamming { slots: 0b11 })]
+  expect reports(book, with_frame([15, 15, 15, 1])) == [delivered(0, 1, Jamming { slots: 0b111 })]
+  expect reports(book, with_frame([3, 5, 1, 1]))
+    == [delivered(0, 1, Jamming { tones: 0b1 }, missing: 1)]
+}
+
+test "a whine and a click that cover the same tone leave the other three clear" {
+  expect reports(four_commands(), with_frame([3, 5, 1, 15]))
+    == [delivered(0, 1, Jamming { tones: 0b1, slots: 0b1000 }, missing: 1)]
+}
+
+test "two unsteady chargers and a dimmer on an idle wire give garbled reports, and no command" {
+  cycle: List<u64> = [255, 0, 128, 255, 130, 130, 255, 2, 0, 255, 0, 0]
+  heard = List.filled_by(12_000, at => cycle[at % 12])
+  jamming = Jamming { slots: 0b100100 }
+  expect reports(Codebook.new(8, 7, 56), heard)
+    == List.filled_by(998, cycles => garbled(1 + 12 * cycles, jamming))
+}
+
+test "the messages of a neighbor with 6 tones are garbled" {
+  (neighbor, book) = (Codebook.new(6, 4, 120), Codebook.new(8, 7, 56))
+  for command in 0..120 {
+    expect reports(book, neighbor.message(command) + List.filled(26, u64(0))) == [garbled(0)]
+  }
+}
+
+// ---- Refused slots (rules 10, 13 and 16).
+
 test "a message is delivered at its last slot, unless a slot is refused partway through it" {
   (refused_at, ignored) = (each(-1..14), each(List<Int>(), [0]))
   var receiver = Receiver.ignoring(four_commands(), ignored)
@@ -69,74 +183,18 @@ test "a refused slot loses its message, and a click in its place doesn't" {
     == [delivered(0, 0, Jamming { slots: 0b1 }), delivered(31, 3)]
 }
 
-test "messages are found on a jammed wire, whenever the receiver starts" {
-  book = Codebook.new(8, 7, 56)
-  sent = List.filled(5, u64(0)) + book.message(42) + book.message(42) + [0, 0, 0] + book.message(7)
-  var wire = Wire.new(Noise {
-    chargers: [Charger { tone: 2 }, Charger { tone: 5 }],
-    dimmers: [Dimmer { period: 4, delay: 1 }],
-  })
+// ---- Ignored tones (rules 10 and 14).
 
-  heard = wire.carry_slots(8, sent)
-  first = Jamming { tones: 0b100100, slots: 0b01000100 }
-  second = Jamming { ..first, slots: 0b00010001 }
-  third = Jamming { ..first, slots: 0b10001000 }
-  expect reports(book, heard)
-    == [delivered(5, 42, first), delivered(31, 42, second), delivered(60, 7, third)]
-  expect reports(book, heard[6..]) == [delivered(25, 42, second), delivered(54, 7, third)]
-}
-
-test "jamming that makes up a frame on an idle wire gives no report" {
-  book = Codebook.new(8, 8, 8)
-  heard = List.filled_by(1000, slot => if slot % 8 < 4 { u64(255) } else { 15 })
-  expect reports(book, heard).is_empty()
-  expect book.decode(Grid.of_slots(heard[..8])) is :exact(got) and got.command == 4
-}
-
-test "a marker needs two of the usable tones, and more than half of them" {
+test "a list to ignore is refused if it has an unknown tone, or leaves fewer than two" {
   book = four_commands()
-  expect reports(book, with_slots(message, [1], 0)) == [delivered(0, 1)]
-  expect reports(book, with_slots(message, [1, 3], 0)).is_empty()
-  expect reports(book, with_slots(message, [1, 3], 15)) == [delivered(0, 1)]
-  expect reports(book, with_slots(message, [1, 3, 5], 15)).is_empty()
-}
+  unknown = each(4, 63, 64, -1, Int.max_value())
+  expect Receiver.ignoring(book, [unknown]) fails :no_such_tone(tone) and tone == unknown
+  expect Receiver.ignoring(book, [0, 1, 2, 9, 8]) fails :no_such_tone(9)
+  expect Receiver.ignoring(book, [0, 1, 2]) fails :too_few_left
 
-test "a frame whose damage reaches the distance is garbled" {
-  book = four_commands()
-  expect reports(book, with_frame([0, 5, 9, 1])) == [delivered(0, 1, missing: 1, stray: 2)]
-  expect reports(book, with_frame([0, 5, 9, 5])) == [garbled(0)]
-  expect reports(book, with_frame([0, 0, 0, 0])) == [garbled(0)]
-  expect reports(book, with_slots(message.map(slot => slot | 0b11), [10, 11], 15))
-    == [garbled(0, Jamming { tones: 0b11, slots: 0b11 })]
-}
-
-test "a command that the receiver lacks is garbled, though another is nearest" {
-  (sender, book) = (Codebook.new(4, 3, 12), Codebook.new(4, 3, 4))
-  heard = with_slots(sender.message(4).map(slot => slot | 0b10), [10], 15)
-  expect reports(book, heard) == [garbled(0, Jamming { tones: 0b10, slots: 0b1 })]
-  expect book.decode(Grid.of_slots(heard[10..])) is :nearest(got) and got.command == 2
-}
-
-test "a lone command isn't made out of silence, however large its distance" {
-  book = Codebook.new(4, 9, 1)
-  expect reports(book, book.message(0)) == [delivered(0, 0)]
-  expect reports(book, with_slots(book.message(0), [10, 11, 12, 13], 0)) == [garbled(0)]
-}
-
-test "a report is described in words" {
-  expect "{delivered(5, 42, Jamming { tones: 0b100 })}" == "command 42 at slot 5 (whine on tone 2)"
-  expect "{garbled(0, Jamming { slots: 0b11 })}" == "garbled at slot 0 (clicks in slots 0, 1)"
-}
-
-test "a tone is a whine only if it's heard in every slot of the message" {
-  // Tone 2 loses its marker and tone 3 is clicked, so the marker is found only if tone 0 counts.
-  var heard = with_slots(message, [5], 0).map(slot => slot | 0b1)
-  heard[7] = 15
-  expect reports(four_commands(), heard).is_empty()
-
-  gap = each(0, 3, 4, 5, 6, 9, 10, 11, 12, 13)
-  heard[gap] &= ~u64(1)
-  expect reports(four_commands(), heard).size == 1
+  two_tones = Codebook.new(2, 2, 2)
+  expect Receiver.ignoring(two_tones, [each(0, 1)]) fails :too_few_left
+  expect reports(two_tones, two_tones.message(1), ignoring: []) == [delivered(0, 1)]
 }
 
 test "a message gets through swallowed tones only if those are ignored" {
@@ -161,6 +219,13 @@ test "chargers that whine for part of a frame garble it, unless their tones are 
   expect reports(book, heard, ignoring: [2, 5]) == [delivered(0, 42)]
 }
 
+test "a slot with all of the other tones is a click, in the frame and in the marker" {
+  (book, click) = (four_commands(), u64(each(14, 15)))
+  expect reports(book, with_slots(message, [11], click), ignoring: [0])
+    == [delivered(0, 1, Jamming { slots: 0b10 })]
+  expect reports(book, with_slots(message, [3, 5], click), ignoring: [0]).is_empty()
+}
+
 test "a whine is reported only on a tone that isn't ignored" {
   book = Codebook.new(8, 7, 56)
   var wire = Wire.new(Noise {
@@ -173,11 +238,14 @@ test "a whine is reported only on a tone that isn't ignored" {
     == [delivered(5, 42, Jamming { tones: 0b100000, slots: 0b01000100 })]
 }
 
-test "a slot with all of the other tones is a click, in the frame and in the marker" {
-  (book, click) = (four_commands(), u64(each(14, 15)))
-  expect reports(book, with_slots(message, [11], click), ignoring: [0])
-    == [delivered(0, 1, Jamming { slots: 0b10 })]
-  expect reports(book, with_slots(message, [3, 5], click), ignoring: [0]).is_empty()
+test "a line that the signal fills isn't reported when a tone is ignored" {
+  book = four_commands()
+  expect reports(book, with_frame([2, 14, 14, 14]), ignoring: [0])
+    == [garbled(0, Jamming { slots: 0b1110 })]
+  expect reports(book, with_frame([14, 14, 14, 1]), ignoring: [0])
+    == [garbled(0, Jamming { slots: 0b0111 })]
+  expect reports(book, with_frame([6, 6, 14, 6]), ignoring: [0])
+    == [delivered(0, 1, Jamming { tones: 0b0110 })]
 }
 
 test "only the other tones are counted as missing or stray" {
@@ -186,24 +254,6 @@ test "only the other tones are counted as missing or stray" {
   expect reports(book, with_frame([0, 6, 8, 1]), ignoring: [0])
     == [delivered(0, 1, missing: 1, stray: 1)]
   expect reports(book, with_frame([1, 0, 1, 0]), ignoring: [0]) == [garbled(0)]
-}
-
-test "a list to ignore is refused if it has an unknown tone, or leaves fewer than two" {
-  book = four_commands()
-  unknown = each(4, 63, 64, -1, Int.max_value())
-  expect Receiver.ignoring(book, [unknown]) fails :no_such_tone(tone) and tone == unknown
-  expect Receiver.ignoring(book, [0, 1, 2, 9, 8]) fails :no_such_tone(9)
-  expect Receiver.ignoring(book, [0, 1, 2]) fails :too_few_left
-
-  two_tones = Codebook.new(2, 2, 2)
-  expect Receiver.ignoring(two_tones, [each(0, 1)]) fails :too_few_left
-  expect reports(two_tones, two_tones.message(1), ignoring: []) == [delivered(0, 1)]
-}
-
-test "a refused list is described in words" {
-  expect "{IgnoreError.no_such_tone(9)}" == "tone 9 can't be ignored, since it isn't in use"
-  expect "{IgnoreError.too_few_left}"
-    == "a receiver needs at least two tones that it doesn't ignore"
 }
 
 test "ignored tones count against the distance, so an added command isn't taken for another" {
@@ -222,52 +272,6 @@ test "ignoring a tone doesn't make a lone command out of silence" {
     == [garbled(0)]
 }
 
-test "a line that the signal fills isn't reported when a tone is ignored" {
-  book = four_commands()
-  expect reports(book, with_frame([2, 14, 14, 14]), ignoring: [0])
-    == [garbled(0, Jamming { slots: 0b1110 })]
-  expect reports(book, with_frame([14, 14, 14, 1]), ignoring: [0])
-    == [garbled(0, Jamming { slots: 0b0111 })]
-  expect reports(book, with_frame([6, 6, 14, 6]), ignoring: [0])
-    == [delivered(0, 1, Jamming { tones: 0b0110 })]
-}
-
-test "two unsteady chargers and a dimmer on an idle wire give garbled reports, and no command" {
-  cycle: List<u64> = [255, 0, 128, 255, 130, 130, 255, 2, 0, 255, 0, 0]
-  heard = List.filled_by(12_000, at => cycle[at % 12])
-  jamming = Jamming { slots: 0b100100 }
-  expect reports(Codebook.new(8, 7, 56), heard)
-    == List.filled_by(998, cycles => garbled(1 + 12 * cycles, jamming))
-}
-
-test "the messages of a neighbor with 6 tones are garbled" {
-  (neighbor, book) = (Codebook.new(6, 4, 120), Codebook.new(8, 7, 56))
-  for command in 0..120 {
-    expect reports(book, neighbor.message(command) + List.filled(26, u64(0))) == [garbled(0)]
-  }
-}
-
-test "a command is delivered only if more than half of its clear tones are heard" {
-  book = four_commands()
-  expect reports(book, with_frame([2, 4, 8, 0])) == [delivered(0, 1, missing: 1)]
-  expect reports(book, with_frame([2, 4, 0, 0])) == [garbled(0)]
-}
-
-test "a tone under a click or a whine isn't clear" {
-  book = four_commands()
-  expect reports(book, with_frame([15, 4, 8, 0]))
-    == [delivered(0, 1, Jamming { slots: 0b1 }, missing: 1)]
-  expect reports(book, with_frame([15, 15, 8, 0])) == [garbled(0, Jamming { slots: 0b11 })]
-  expect reports(book, with_frame([15, 15, 15, 1])) == [delivered(0, 1, Jamming { slots: 0b111 })]
-  expect reports(book, with_frame([3, 5, 1, 1]))
-    == [delivered(0, 1, Jamming { tones: 0b1 }, missing: 1)]
-}
-
-test "a whine and a click that cover the same tone leave the other three clear" {
-  expect reports(four_commands(), with_frame([3, 5, 1, 15]))
-    == [delivered(0, 1, Jamming { tones: 0b1, slots: 0b1000 }, missing: 1)]
-}
-
 test "an ignored tone isn't clear" {
   book = four_commands()
   expect reports(book, with_frame([2, 4, 0, 0]), ignoring: [0]) == [delivered(0, 1, missing: 1)]
@@ -275,12 +279,20 @@ test "an ignored tone isn't clear" {
   expect reports(book, with_frame([0, 4, 0, 0]), ignoring: [0, 1]) == [garbled(0)]
 }
 
-// The rest are limits that README.md gives, where the slots can't show what was sent.
+// ---- Descriptions.
 
-fn commands_in(book: Codebook, slots: [u64]) -> List<Size> {
-  reports(book, slots)
-    .filter_map(report => if report is :delivered(got) { got.command } else { none })
+test "a report is described in words" {
+  expect "{delivered(5, 42, Jamming { tones: 0b100 })}" == "command 42 at slot 5 (whine on tone 2)"
+  expect "{garbled(0, Jamming { slots: 0b11 })}" == "garbled at slot 0 (clicks in slots 0, 1)"
 }
+
+test "a refused list is described in words" {
+  expect "{IgnoreError.no_such_tone(9)}" == "tone 9 can't be ignored, since it isn't in use"
+  expect "{IgnoreError.too_few_left}"
+    == "a receiver needs at least two tones that it doesn't ignore"
+}
+
+// ---- The limits that README.md gives, where the slots can't show what was sent.
 
 test "a slot that's dropped or heard twice can give another command" {
   book = Codebook.new(8, 8, 8)

@@ -62,6 +62,14 @@ test "messages are found on a jammed wire, whenever the receiver starts" {
   expect reports(book, heard[6..]) == [delivered(25, 42, second), delivered(54, 7, third)]
 }
 
+test "a message is found with your own table's codewords, and with no others" {
+  book = Codebook.of(3, 3, [[2, 0, 1], [0, 1, 2]])
+  sent = book.message(0)
+  expect sent == [0, 1, 1, 2, 2, 4, 4, 0, 4, 1, 2]
+  expect reports(book, sent) == [delivered(0, 0)]
+  expect reports(book, sent[..8] + [2, 4, 1]) == [garbled(0)]
+}
+
 test "a marker needs two of the usable tones, and more than half of them" {
   book = four_commands()
   expect reports(book, with_slots(message, [1], 0)) == [delivered(0, 1)]
@@ -97,6 +105,10 @@ test "a frame whose damage reaches the distance is garbled" {
   expect reports(book, with_frame([0, 0, 0, 0])) == [garbled(0)]
   expect reports(book, with_slots(message.map(slot => slot | 0b11), [10, 11], 15))
     == [garbled(0, Jamming { tones: 0b11, slots: 0b11 })]
+}
+
+test "a frame that has all of two commands is a tie, and is garbled" {
+  expect reports(four_commands(), with_frame([3, 6, 12, 9])) == [garbled(0)]
 }
 
 test "a command that the receiver lacks is garbled, though another is nearest" {
@@ -183,6 +195,22 @@ test "a refused slot loses its message, and a click in its place doesn't" {
     == [delivered(0, 0, Jamming { slots: 0b1 }), delivered(31, 3)]
 }
 
+test "a refusal partway through a message stops even a garbled report" {
+  expect reports(four_commands(), with_frame([0, 0, 0, 0])) == [garbled(0)]
+
+  var receiver = Receiver.new(four_commands())
+  for slot in message[..10] { expect receiver.hear(slot) is none }
+  expect receiver.hear(16) fails :unknown_tone(10)
+  for _ in 0..4 { expect receiver.hear(0) is none }
+}
+
+test "tones are still ignored after a refusal" {
+  var receiver = Receiver.ignoring(four_commands(), [0, 1])
+  expect receiver.hear(1) is none
+  for _ in 0..2 { expect receiver.hear(16) fails :unknown_tone(1) }
+  expect message.filter_map(slot => receiver.hear(slot & ~0b11)) == [delivered(1, 1)]
+}
+
 // ---- Ignored tones (rules 10 and 14).
 
 test "a list to ignore is refused if it has an unknown tone, or leaves fewer than two" {
@@ -248,6 +276,15 @@ test "a line that the signal fills isn't reported when a tone is ignored" {
     == [delivered(0, 1, Jamming { tones: 0b0110 })]
 }
 
+test "two tones in the only clear slot are whines, unless one of them is ignored" {
+  (book, clicks) = (four_commands(), Jamming { slots: 0b1110 })
+  heard = with_frame([3, 15, 15, 15])
+  expect reports(book, heard) == [garbled(0, Jamming { ..clicks, tones: 0b011 })]
+  expect reports(book, heard, ignoring: [0]) == [garbled(0, clicks)]
+  expect reports(book, with_frame([7, 15, 15, 15]), ignoring: [0])
+    == [garbled(0, Jamming { ..clicks, tones: 0b110 })]
+}
+
 test "only the other tones are counted as missing or stray" {
   book = four_commands()
   expect reports(book, with_frame([3, 5, 8, 0]), ignoring: [0]) == [delivered(0, 1)]
@@ -279,11 +316,25 @@ test "an ignored tone isn't clear" {
   expect reports(book, with_frame([0, 4, 0, 0]), ignoring: [0, 1]) == [garbled(0)]
 }
 
+test "the lowest and highest of 64 tones can be ignored, under a whine and a click" {
+  book = Codebook.new(64, 63, 4032)
+  (whine, ignored) = (u64(1) << 62, (u64(1) << 63) | 1)
+  sent = book.message(4031)
+  jammed = with_slots(sent.map(slot => slot | whine), [sent.size - 1], u64.max_value())
+  expect reports(book, jammed.map(slot => slot & ~ignored), ignoring: [0, 63])
+    == [delivered(0, 4031, Jamming { tones: whine, slots: 1 << 63 })]
+}
+
 // ---- Descriptions.
 
 test "a report is described in words" {
   expect "{delivered(5, 42, Jamming { tones: 0b100 })}" == "command 42 at slot 5 (whine on tone 2)"
   expect "{garbled(0, Jamming { slots: 0b11 })}" == "garbled at slot 0 (clicks in slots 0, 1)"
+}
+
+test "a report's description counts its missing and stray tones" {
+  expect reports(four_commands(), with_frame([3, 6, 8, 0])).map(report => "{report}")
+    == ["command 1 at slot 0 (no jamming; 1 missing tone; 2 stray tones)"]
 }
 
 test "a refused list is described in words" {

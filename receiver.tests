@@ -380,3 +380,52 @@ test "other tones or another distance don't keep two systems apart" {
   expect commands_in(book, Codebook.new(7, 6, 42).message(0) + silence) == [2]
   expect commands_in(book, Codebook.new(8, 8, 8).message(0)) == [0]
 }
+
+test "whines that start or stop can give a false command just before a real one" {
+  book = Codebook.new(8, 7, 56)
+  silence = List.filled(8, u64(0))
+
+  // Tones 1 and 4 stop whining partway through the marker, and every third slot is a click.
+  var heard = silence + book.message(2)
+  for at in 0..15 { heard[at] |= 0b1_0010 }
+  for at in 0..heard.size by 3 { heard[at] = 255 }
+  expect commands_in(book, heard) == [6, 2]
+  expect reports(book, heard, ignoring: [1, 4]) == [delivered(8, 2, Jamming { slots: 0b1001_0010 })]
+
+  // Four whines start along with the message, whose own jamming is within the promise.
+  whining = silence + book.message(50).map(slot => slot | 0b11_0011)
+  expect commands_in(book, with_slots(whining, [23], 255)) == [53, 50]
+}
+
+test "adding a command with `strongest` can make an older receiver deliver wrong ones" {
+  (sender, book) = (Codebook.strongest(8, 57), Codebook.strongest(8, 56))
+  commands = List.filled_by(57, command => command)
+  expect commands.count(sent => commands_in(book, sender.message(sent)).any(got => got != sent))
+    == 15
+}
+
+test "ignoring many tones can give a fake that shows no interference" {
+  // Tone 7 is stray in the frame's first slot, and missing from its last.
+  book = Codebook.new(8, 7, 56)
+  var heard = book.message(0)
+  for at in [18, 25] { heard[at] ^= 1 << 7 }
+  expect reports(book, heard) == [delivered(0, 0, missing: 1, stray: 1)]
+  expect reports(book, heard, ignoring: [0, 1, 2, 3, 4, 5]) == [delivered(0, 23)]
+}
+
+test "two messages that overlap can give a third command" {
+  book = Codebook.new(8, 8, 8)
+  var overlaps_with_a_third = 0
+  for first in 0..8 {
+    for second in 0..8 {
+      for delay in 0..26 {
+        var heard = book.message(first) + List.filled(52, u64(0))
+        for at, slot in book.message(second) { heard[delay + at] |= slot }
+        has_a_third = commands_in(book, heard).any(got => got != first and got != second)
+        overlaps_with_a_third += Int(has_a_third)
+      }
+    }
+  }
+
+  expect overlaps_with_a_third == 8
+}

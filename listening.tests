@@ -1,6 +1,7 @@
 // What a receiver promises under noise, and that it agrees with the plain one under any.
 import random
 import ./grid { low_bits }
+import ./helpers { random_book, random_lines }
 import ./mains { Codebook, Noise, Receiver, ToneCount, Wire }
 import ./model { mask_of, plain_report }
 
@@ -24,14 +25,6 @@ fn random_traffic(edit rng: random.Rng, sender: Codebook, messages: Size) -> Tra
   }
 
   traffic
-}
-
-fn random_sender(edit rng: random.Rng, tones: ToneCount) -> Codebook {
-  Codebook.strongest(tones, 1 + rng.below(min(tones * tones - tones, 150)))
-}
-
-fn random_lines(edit rng: random.Rng, among: Size, count: Size) -> List<Int> {
-  rng.sample(List.filled_by(among, line => line), count)
 }
 
 fn jam(slots: [u64], tones: ToneCount, whines: u64, clicks: [Int]) -> List<u64> {
@@ -106,7 +99,7 @@ fn check_promises(
 
 test "jamming never misleads, and light jamming loses nothing" (tones: ToneCount, seed: u64) {
   var rng = random.new(seed)
-  sender = random_sender(edit rng, tones)
+  sender = random_book(edit rng, tones)
   book = Codebook.new(tones, sender.distance(), 1 + rng.below(sender.commands()))
   traffic = random_traffic(edit rng, sender, 12)
 
@@ -143,7 +136,7 @@ test "refused slots never mislead, and lose only their own messages" (
   seed: u64,
 ) {
   var rng = random.new(seed)
-  book = random_sender(edit rng, tones)
+  book = random_book(edit rng, tones)
   traffic = random_traffic(edit rng, book, 12)
   whines = random_lines(edit rng, tones, rng.below(1 + rng.below(tones - 1)))
   ignored = whines[..rng.below(1 + whines.size)]
@@ -158,7 +151,7 @@ test "refused slots never mislead, and lose only their own messages" (
 
 test "a sender that stops partway and stays silent never misleads" (tones: ToneCount, seed: u64) {
   var rng = random.new(seed)
-  book = random_sender(edit rng, tones)
+  book = random_book(edit rng, tones)
   size = 3 * tones + 2
   var traffic = random_traffic(edit rng, book, 12)
   for sent in copy traffic.sendings {
@@ -230,7 +223,7 @@ test "a neighbor's message that ends by the middle of the frame gives no command
   seed: u64,
 ) {
   var rng = random.new(seed)
-  book = random_sender(edit rng, tones)
+  book = random_book(edit rng, tones)
   for fewer in 2..tones {
     if 3 * fewer + 2 > 2 * tones + 2 + tones / 2 { break }
     neighbor = Codebook.new(fewer, fewer, fewer)
@@ -240,7 +233,7 @@ test "a neighbor's message that ends by the middle of the frame gives no command
   }
 }
 
-fn compare_with_plain(book: Codebook, slots: [u64]) {
+fn compare_with_plain_receiver(book: Codebook, slots: [u64]) {
   var receiver = Receiver.new(book), with_empty_list = Receiver.ignoring(book, [])
   for at, slot in slots {
     expected = plain_report(book, slots[..at + 1])
@@ -251,7 +244,7 @@ fn compare_with_plain(book: Codebook, slots: [u64]) {
 
 test "any noise is reported as the plain receiver says" (tones: ToneCount, seed: u64) {
   var rng = random.new(seed)
-  book = random_sender(edit rng, tones)
+  book = random_book(edit rng, tones)
   var wire =
     Wire.new(Noise { missing_chance: 0.4 * rng.float(), stray_chance: rng.float().powi(6) })
   var heard = wire.carry_slots(tones, random_traffic(edit rng, book, 3).slots)
@@ -264,7 +257,7 @@ test "any noise is reported as the plain receiver says" (tones: ToneCount, seed:
   }
 
   heard = jam(heard, tones, 0, random_lines(edit rng, heard.size, rng.below(3 * tones)))
-  compare_with_plain(book, heard)
+  compare_with_plain_receiver(book, heard)
 
   // Rule 14: the second receiver hears something else on the ignored tones.
   ignored = random_lines(edit rng, tones, rng.below(1 + rng.below(tones - 1)))
@@ -281,7 +274,7 @@ test "hiss and refused slots are reported as the plain receiver says" (
   seed: u64,
 ) {
   var rng = random.new(seed)
-  book = random_sender(edit rng, tones)
+  book = random_book(edit rng, tones)
   var wire = Wire.new(Noise { missing_chance: 0.4 * rng.float(), stray_chance: 0.01 })
   heard = wire.carry_slots(tones, random_traffic(edit rng, book, 4).slots)
   var receiver = Receiver.new(book), refused_at = 0
@@ -316,7 +309,7 @@ test "every message of two tones is judged as the plain receiver says" {
   set_time_limit(120s)
   book = Codebook.new(2, each(1, 2), 2)
   for cells in 0..1 << 16 {
-    compare_with_plain(book, List.filled_by(8, at => u64((cells >> (2 * at)) & 3)))
+    compare_with_plain_receiver(book, List.filled_by(8, at => u64((cells >> (2 * at)) & 3)))
   }
 }
 

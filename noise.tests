@@ -1,6 +1,7 @@
 // What the decoder promises under noise: on small codes for every jamming, and on all sizes for
 // random ones.
 import random
+import ./helpers { random_book, random_lines }
 import ./mains { Codebook, Decoded, Grid, Interference, Jamming, Reception, ToneCount }
 import ./model { mask_of, plain_decode }
 
@@ -20,11 +21,10 @@ fn command_of(decoded: Decoded) -> Size? {
 // Jams `count` lines. How they're split between tones and slots is even odds, to reach the
 // extremes.
 fn random_jamming(edit rng: random.Rng, tones: ToneCount, count: Size) -> Jamming {
-  lines = List.filled_by(tones, line => line)
   whines = rng.below(count + 1)
   Jamming {
-    tones: mask_of(rng.sample(lines, min(whines, tones))),
-    slots: mask_of(rng.sample(lines, min(count - whines, tones))),
+    tones: mask_of(random_lines(edit rng, tones, min(whines, tones))),
+    slots: mask_of(random_lines(edit rng, tones, min(count - whines, tones))),
   }
 }
 
@@ -33,11 +33,6 @@ fn flip_cells(edit rng: random.Rng, edit heard: Grid, count: Size) {
     (tone, slot) = (rng.below(heard.tones), rng.below(heard.tones))
     heard.set(tone, slot, not heard.has(tone, slot))
   }
-}
-
-fn random_book(edit rng: random.Rng, tones: ToneCount) -> Codebook {
-  most = min(tones * tones - tones, 150)
-  Codebook.strongest(tones, 1 + rng.below(if rng.chance(0.5) { tones } else { most }))
 }
 
 test "every jamming of a small code is survived below its distance, and never misleads" {
@@ -65,7 +60,7 @@ test "two tones survive one jammed line" {
 
 test "the most jamming that's promised is survived at any size" (tones: ToneCount, seed: u64) {
   var rng = random.new(seed)
-  book = random_book(edit rng, tones)
+  book = random_book(edit rng, tones, small_chance: 0.5)
   for _ in 0..20 {
     command = rng.below(book.commands())
     jamming = random_jamming(edit rng, tones, book.distance() - 1)
@@ -77,7 +72,7 @@ test "the most jamming that's promised is survived at any size" (tones: ToneCoun
 
 test "heavier jamming never gives another command" (tones: ToneCount, seed: u64) {
   var rng = random.new(seed)
-  book = random_book(edit rng, tones)
+  book = random_book(edit rng, tones, small_chance: 0.5)
   for _ in 0..20 {
     command = rng.below(book.commands())
     jamming = random_jamming(edit rng, tones, rng.between(book.distance(), 2 * tones))
@@ -88,7 +83,7 @@ test "heavier jamming never gives another command" (tones: ToneCount, seed: u64)
 
 test "a missing or stray tone costs no more than a jammed line" (tones: ToneCount, seed: u64) {
   var rng = random.new(seed)
-  book = random_book(edit rng, tones)
+  book = random_book(edit rng, tones, small_chance: 0.5)
   for _ in 0..20 {
     (command, flips) = (rng.below(book.commands()), rng.below(book.distance()))
     var heard = jammed(book, command, random_jamming(edit rng, tones, book.distance() - 1 - flips))
@@ -133,29 +128,36 @@ test "every mix of jamming and flipped cells below the distance is survived by a
   }
 }
 
+// One of the book's codewords, under any amount of jamming and flipped cells.
+fn noisy_frame(edit rng: random.Rng, book: Codebook) -> Grid {
+  tones = book.tones()
+  jamming = random_jamming(edit rng, tones, rng.below(tones + 3))
+  var heard = jammed(book, rng.below(book.commands()), jamming)
+
+  // A second sender makes near ties.
+  if rng.chance(0.3) {
+    for slot, tone in book.codeword(rng.below(book.commands())) { heard.set(tone, slot) }
+  }
+
+  flip_cells(edit rng, edit heard, rng.choice([0, 1, 3, tones, tones * tones]) else 0)
+  heard
+}
+
 test "any noise decodes as the plain decoder says" (tones: ToneCount, seed: u64) {
   var rng = random.new(seed)
-  compare_with_plain(edit rng, random_book(edit rng, tones), 6)
+  book = random_book(edit rng, tones, small_chance: 0.5)
+  for _ in 0..6 {
+    heard = noisy_frame(edit rng, book)
+    expect book.decode(heard) == plain_decode(book, heard)
+  }
 }
 
 test "a large codebook decodes as the plain decoder says" {
   var rng = random.new(1)
   (tones, distance, commands) = each((6, 2, 720), (8, 6, 336), (10, 8, 720), (17, 15, 1001))
-  compare_with_plain(edit rng, Codebook.new(tones, distance, commands), 60)
-}
-
-fn compare_with_plain(edit rng: random.Rng, book: Codebook, frames: Size) {
-  tones = book.tones()
-  for _ in 0..frames {
-    jamming = random_jamming(edit rng, tones, rng.below(tones + 3))
-    var heard = jammed(book, rng.below(book.commands()), jamming)
-
-    // A second sender makes near ties.
-    if rng.chance(0.3) {
-      for slot, tone in book.codeword(rng.below(book.commands())) { heard.set(tone, slot) }
-    }
-
-    flip_cells(edit rng, edit heard, rng.choice([0, 1, 3, tones, tones * tones]) else 0)
+  book = Codebook.new(tones, distance, commands)
+  for _ in 0..60 {
+    heard = noisy_frame(edit rng, book)
     expect book.decode(heard) == plain_decode(book, heard)
   }
 }

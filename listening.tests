@@ -47,24 +47,36 @@ fn refuse(edit receiver: Receiver, number: Int) {
   expect receiver.hear(u64(1) << 63) fails :unknown_tone(named) and named == number
 }
 
-// Checks rules 9 and 10 of NOTES.md, for a receiver that misses the first `missed` slots.
-fn check_promises(
-  book: Codebook,
-  traffic: Traffic,
-  whines: u64,
-  clicks: [Int],
-  missed: Size,
-  ignored: [Int] = [],
-  misreadings: [Misreading] = [],
-) {
-  var receiver = Receiver.ignoring(book, ignored), delivered = List<Sending>()
-  var rng = random.new(missed + clicks.sum())
-  heard = scramble(edit rng, jam(traffic.slots, book.tones(), whines, clicks), ignored)
+// What comes between the traffic and a receiver. Anything at all is heard on the tones that it
+// ignores, and it starts listening after `missed` slots.
+data Trouble {
+  whines: u64 = 0,
+  clicks: List<Int> = [],
+  ignored: List<Int> = [],
+  missed: Size = 0,
+  misreadings: List<Misreading> = [],
+}
+
+// The ignored tones, the other whines and the clicks in the slots from `first` up to `end`.
+fn Trouble.lines_in(self, first: Int, end: Int) -> Int {
+  (@whines | mask_of(@ignored)).count_ones() + @clicks.count(at => first <= at < end)
+}
+
+// A refusal at the first of these slots does no harm if that slot is offered again.
+fn Trouble.breaks(self, first: Int, end: Int) -> Bool {
+  @misreadings.any(bad => first < bad.at < end or (bad.at == first and bad.is_skipped))
+}
+
+// What a receiver reported, with each first slot as its position in the traffic.
+data Findings { delivered: List<Sending> = [], garbled_at: List<Int> = [] }
+
+fn listen(book: Codebook, heard: [u64], trouble: Trouble) -> Findings {
+  var receiver = Receiver.ignoring(book, trouble.ignored), findings = Findings {}
 
   // Where each slot that the receiver has numbered is in the traffic.
   var accepted = List<Int>()
-  for at in missed..heard.size {
-    if misreadings.first_where(bad => bad.at == at) is some(bad) {
+  for at in trouble.missed..heard.size {
+    if trouble.misreadings.first_where(bad => bad.at == at) is some(bad) {
       refuse(edit receiver, accepted.size)
       if bad.is_skipped { continue }
     }
@@ -72,29 +84,43 @@ fn check_promises(
     accepted.push(at)
     match receiver.hear(heard[at]) {
       none => {}
-      some(:delivered(got)) =>
-        delivered.push(Sending { first_slot: accepted[got.first_slot], command: got.command })
-      some(:garbled(lost)) => {
-        expect traffic.sendings.any(sent => sent.first_slot == accepted[lost.first_slot])
-      }
+      some(:delivered(got)) => findings.delivered.push(Sending {
+        first_slot: accepted[got.first_slot],
+        command: got.command,
+      })
+      some(:garbled(lost)) => findings.garbled_at.push(accepted[lost.first_slot])
     }
   }
 
-  expect delivered.all(got => traffic.sendings.has(got))
+  findings
+}
+
+// Rule 9 of NOTES.md.
+fn Findings.check_all_were_sent(self, traffic: Traffic) {
+  expect @delivered.all(got => traffic.sendings.has(got))
+  expect @garbled_at.all(at => traffic.sendings.any(sent => sent.first_slot == at))
+}
+
+// Rule 10, and that a refusal partway through a message loses it.
+fn Findings.check_deliveries(self, book: Codebook, traffic: Traffic, trouble: Trouble) {
   for sent in traffic.sendings {
-    if sent.first_slot < missed or sent.command >= book.commands() { continue }
+    if sent.first_slot < trouble.missed or sent.command >= book.commands() { continue }
     end = sent.first_slot + 3 * book.tones() + 2
-    lines =
-      (whines | mask_of(ignored)).count_ones() + clicks.count(at => sent.first_slot <= at < end)
-    is_broken = misreadings.any(
-      bad => sent.first_slot < bad.at < end or (bad.at == sent.first_slot and bad.is_skipped)
-    )
-    if is_broken {
-      expect not delivered.has(sent)
+    lines = trouble.lines_in(sent.first_slot, end)
+    if trouble.breaks(sent.first_slot, end) {
+      expect not @delivered.has(sent)
     } else if lines < book.distance() and lines <= book.tones() - 2 {
-      expect delivered.count(got => got == sent) == 1
+      expect @delivered.count(got => got == sent) == 1
     }
   }
+}
+
+// `rng` decides what's heard on the ignored tones.
+fn check_promises(edit rng: random.Rng, book: Codebook, traffic: Traffic, trouble: Trouble) {
+  jammed = jam(traffic.slots, book.tones(), trouble.whines, trouble.clicks)
+  findings = listen(book, scramble(edit rng, jammed, trouble.ignored), trouble)
+  findings.check_all_were_sent(traffic)
+  findings.check_deliveries(book, traffic, trouble)
 }
 
 test "jamming never misleads, and light jamming loses nothing" (tones: ToneCount, seed: u64) {
@@ -120,12 +146,12 @@ test "jamming never misleads, and light jamming loses nothing" (tones: ToneCount
     if is_between and rng.chance(0.3) { clicks.push(at) }
   }
 
-  missed = rng.below(size)
-  check_promises(book, traffic, mask_of(whines), clicks, missed)
+  trouble = Trouble { whines: mask_of(whines), clicks, missed: rng.below(size) }
+  check_promises(edit rng, book, traffic, trouble)
 
   // The same holds if some of those tones are ignored, and carry anything in place of a whine.
   ignored = whines[..rng.below(1 + min(whines.size, tones - 2))]
-  check_promises(book, traffic, mask_of(whines), clicks, missed, ignored)
+  check_promises(edit rng, book, traffic, Trouble { ..trouble, ignored })
 }
 
 // With 64 tones, no slot can be refused.
@@ -146,7 +172,8 @@ test "refused slots never mislead, and lose only their own messages" (
   edges = traffic.sendings.map(sent => max(sent.first_slot - 1 + rng.below(3), 0))
   positions = rng.sample(edges, 4) + random_lines(edit rng, traffic.slots.size, rng.below(8))
   misreadings = Set.of(positions).map(at => Misreading { at, is_skipped: rng.chance(0.5) })
-  check_promises(book, traffic, mask_of(whines), clicks, 0, ignored, misreadings)
+  trouble = Trouble { whines: mask_of(whines), clicks, ignored, misreadings }
+  check_promises(edit rng, book, traffic, trouble)
 }
 
 test "a sender that stops partway and stays silent never misleads" (tones: ToneCount, seed: u64) {
@@ -172,18 +199,13 @@ test "every jamming of a small message keeps both promises" {
   set_time_limit(120s)
   (sender, book) = (Codebook.new(3, 2, 6), Codebook.new(3, 2, 3))
   command = each(0..6)
-  var traffic = Traffic {}
+  var traffic = Traffic {}, rng = random.new(1)
   for _ in 0..2 { traffic.send(sender, command) }
   slots = List.filled_by(22, at => at)
   for whines in 0..8 {
     for pattern in 0..1 << 11 {
-      check_promises(
-        book,
-        traffic,
-        u64(whines),
-        slots.filter(at => (pattern >> (at % 11)) & 1 == 1),
-        0,
-      )
+      clicks = slots.filter(at => (pattern >> (at % 11)) & 1 == 1)
+      check_promises(edit rng, book, traffic, Trouble { whines: u64(whines), clicks })
     }
   }
 }
@@ -192,14 +214,14 @@ test "every jamming of a small frame keeps both promises, whichever tones are ig
   set_time_limit(120s)
   (distance, commands) = each((2, 24), (3, 12), (4, 4))
   (sender, book) = (Codebook.new(4, distance, commands), Codebook.new(4, distance, commands / 3))
-  var traffic = Traffic {}
+  var traffic = Traffic {}, rng = random.new(1)
   for command in 0..commands { traffic.send(sender, command) }
   slots = List.filled_by(traffic.slots.size, at => at)
   for ignored in short_lists() {
     for pattern in 0..16 {
       clicks = slots.filter(at => ((pattern << 10) >> (at % 14)) & 1 == 1)
       for whines in 0..16 {
-        check_promises(book, traffic, u64(whines), clicks, 0, ignored)
+        check_promises(edit rng, book, traffic, Trouble { whines: u64(whines), clicks, ignored })
       }
     }
   }

@@ -264,9 +264,9 @@ fn compare_with_plain_receiver(book: Codebook, slots: [u64]) {
   }
 }
 
-test "any noise is reported as the plain receiver says" (tones: ToneCount, seed: u64) {
-  var rng = random.new(seed)
-  book = random_book(edit rng, tones)
+// Three messages, under heavy hiss, unsteady whines and clicks.
+fn noisy_slots(edit rng: random.Rng, book: Codebook) -> List<u64> {
+  tones = book.tones()
   var wire =
     Wire.new(Noise { missing_chance: 0.4 * rng.float(), stray_chance: rng.float().powi(6) })
   var heard = wire.carry_slots(tones, random_traffic(edit rng, book, 3).slots)
@@ -278,10 +278,23 @@ test "any noise is reported as the plain receiver says" (tones: ToneCount, seed:
     }
   }
 
-  heard = jam(heard, tones, 0, random_lines(edit rng, heard.size, rng.below(3 * tones)))
-  compare_with_plain_receiver(book, heard)
+  jam(heard, tones, 0, random_lines(edit rng, heard.size, rng.below(3 * tones)))
+}
 
-  // Rule 14: the second receiver hears something else on the ignored tones.
+test "any noise is reported as the plain receiver says" (tones: ToneCount, seed: u64) {
+  var rng = random.new(seed)
+  book = random_book(edit rng, tones)
+  compare_with_plain_receiver(book, noisy_slots(edit rng, book))
+}
+
+// Rule 14 of NOTES.md. The second receiver hears something else on the ignored tones.
+test "whatever is heard on ignored tones, reports are as the plain receiver says" (
+  tones: ToneCount,
+  seed: u64,
+) {
+  var rng = random.new(seed)
+  book = random_book(edit rng, tones)
+  heard = noisy_slots(edit rng, book)
   ignored = random_lines(edit rng, tones, rng.below(1 + rng.below(tones - 1)))
   var receiver = Receiver.ignoring(book, ignored), second = Receiver.ignoring(book, ignored)
   for at, scrambled in scramble(edit rng, heard, ignored) {

@@ -78,7 +78,7 @@ test "a blip on an idle wire isn't an exact match" {
   expect rotations_of_four().decode(drawn(["#...", "....", "....", "...."])) is :nearest(_)
 }
 
-// The grid is the same as if the command had been sent. See NOTES.md's open questions.
+// The grid is the same as if the command had been sent. README.md gives this as a limit.
 test "jamming that covers a whole codeword is an exact match, even on an idle wire" {
   jamming = Jamming { tones: 0b0011, slots: 0b1100 }
   var heard = Grid.silent(4)

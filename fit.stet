@@ -1,7 +1,8 @@
 // How well a codeword fits what was heard, said one cell at a time. The decoder's claims are in
 // these words. None of it is compiled, and it mustn't call the decoder's own code.
+import ./bits { clearing_a_bit, has_bit, low_bits, ones_are_bits, without }
 import ./codewords { Codewords, slots_apart, uses_each_tone_once }
-import ./grid { Grid, Jamming, ToneCount, has_bit, low_bits, max_tones }
+import ./grid { Grid, Jamming, ToneCount, max_tones }
 
 part proofs/fit
 

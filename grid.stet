@@ -1,5 +1,8 @@
 // The grid of tones heard over time, and the jamming that shows in it.
-import ./fit { nearly_full_mask }
+import ./bits {
+  all_bits_but_one, count_all_but_one, full_mask, has_all_but, has_bit, has_only, low_bits,
+  nearly_full_mask, one_bit,
+}
 
 part proofs/grid
 
@@ -165,7 +168,7 @@ pub fn Grid.jamming(self) -> Jamming {
       has_bit(slots, done) == (done < slot and @is_full_column(done))
     }
 
-    proof full_word(@columns[slot], @tones)
+    proof full_mask(@columns[slot], @tones)
     tones &= @columns[slot]
     slots |= u64(@columns[slot] == all) << slot
   }
@@ -275,11 +278,3 @@ Grid is Shown {
 }
 
 Grid is Equal
-
-pub inline fn low_bits(count: ToneCount) -> u64 { u64.max_value() >> (64 - count) }
-
-pub inline fn has_bit(mask: u64, at: Int) -> Bool {
-  require 0 <= at < 64
-
-  (mask >> at) & 1 == 1
-}

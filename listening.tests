@@ -1,6 +1,6 @@
 // What a receiver promises under noise, and that it agrees with the plain one under any.
 import random
-import ./grid { low_bits }
+import ./bits { low_bits }
 import ./helpers { random_book, random_lines }
 import ./mains { Codebook, Noise, Receiver, ToneCount, Wire }
 import ./model { mask_of, plain_report }

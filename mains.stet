@@ -3,6 +3,7 @@
 
 pub module
 
+import ./bits { has_bit }
 import ./codewords { Codewords, slots_apart, uses_each_tone_once }
 import ./fit { count_faults, count_missing, count_stray, faults_are_missing_or_stray }
 import ./grid
@@ -196,7 +197,7 @@ pub fn Codebook.message(self, command: Size) -> List<u64> {
   claim result.size == 3 * @tones() + 2
   claim every at, slot in result {
     every tone in 0..64 {
-      grid.has_bit(slot, tone) == is_in_message(@codeword(command), tone, at)
+      has_bit(slot, tone) == is_in_message(@codeword(command), tone, at)
     }
   }
 

@@ -1,6 +1,7 @@
 // The marker that shows where a message starts. A message is a silent slot, the marker, a silent
 // slot and a codeword.
-import ./grid { ToneCount, full_word, has_bit, low_bits, max_tones }
+import ./bits { full_mask, has_bit, low_bits }
+import ./grid { ToneCount, max_tones }
 
 pub fn message_size(tones: ToneCount) -> Int { 3 * tones + 2 }
 
@@ -35,8 +36,8 @@ pub fn has_marker(slots: [u64], tones: ToneCount) -> Bool {
     invariant marked == range_list(0, tone).count(done => is_marked(slots, tones, done))
 
     (first, second) = (slots[marker_slot(tone)], slots[marker_slot(tone) + 1])
-    proof full_word(first, tones)
-    proof full_word(second, tones)
+    proof full_mask(first, tones)
+    proof full_mask(second, tones)
     if has_bit(whines, tone) or first == all or second == all { continue }
     usable += 1
     marked += Int(has_bit(first & second, tone))

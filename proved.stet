@@ -1,12 +1,15 @@
 // The rules in NOTES.md that take several calls. This file is only here for its proofs, and users
 // can't import it.
+import ./bits {
+  clearing_a_bit, fewer_bits, has_bit, low_bits, mask_fits, nearly_full_mask, ones_are_bits,
+  some_bit, without,
+}
 import ./codewords { slots_apart, uses_each_tone_once }
 import ./fit {
-  count_faults, is_fault, is_jammed, jammed_cells_are_heard, no_faults, ones_are_bits,
-  wholly_jammed_is_near, no_tone_repeats, slot_of, without, clearing_a_bit, scores_keep_apart,
-  nearly_full_mask,
+  count_faults, is_fault, is_jammed, jammed_cells_are_heard, no_faults, wholly_jammed_is_near,
+  no_tone_repeats, slot_of, scores_keep_apart,
 }
-import ./grid { Grid, Jamming, ToneCount, has_bit, low_bits, third }
+import ./grid { Grid, Jamming, ToneCount, third }
 import ./mains { Codebook, Decoded, Receiver, Report, SlotError }
 import ./marker { is_heard, is_in_message, is_marked, is_usable, shows_marker }
 import ./receiver { is_mostly_heard, is_verdict, what_is_left_out }
@@ -20,12 +23,6 @@ pub proof fn codewords_keep_both_rules(book: Codebook, command: Size, other: Siz
   claim if other != command {
     slots_apart(book.codeword(command), book.codeword(other)) >= book.distance()
   }
-}
-
-// The code and its claims both read bits by has_bit, so a slip in it would change them alike.
-pub proof fn has_bit_reads_one_bit(mask: u64, at: Int) {
-  require 0 <= at < 64
-  claim has_bit(mask, at) == ((mask & (u64(1) << at)) != 0) by bits
 }
 
 // The decoder uses this count too, so a slip in it could loosen rule 3 and keep it proved.

@@ -1,9 +1,9 @@
 // Listens to a wire a slot at a time, and reports the messages on it.
+import ./bits { counts_add, has_bit, low_bits, ones_are_bits }
 import ./fit {
   count_faults, count_missing, count_stray, faults_are_missing_or_stray, is_heard, is_jammed,
-  ones_are_bits,
 }
-import ./grid { Grid, Jamming, SlotError, has_bit, low_bits }
+import ./grid { Grid, Jamming, SlotError }
 import ./mains { Codebook, Interference }
 import ./marker { frame_start, has_marker, message_size, shows_marker }
 

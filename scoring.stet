@@ -1,8 +1,9 @@
 // Scores every codeword against a grid. A codeword's faults are the cells, outside the jammed rows
 // and columns, where the grid differs from it. The best one has the fewest.
+import ./bits { fits_in, has_bit, joined_fits, joined_ones, low_bits }
 import ./codewords { Codewords }
 import ./fit { clear_cells, count_faults, faults_are_ones, faults_in_slot, fits_best }
-import ./grid { Grid, Jamming, ToneCount, has_bit, low_bits, max_tones }
+import ./grid { Grid, Jamming, ToneCount, max_tones }
 
 part proofs/packing, proofs/lanes
 

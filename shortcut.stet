@@ -1,11 +1,9 @@
 // Finds the winner without scoring every codeword, when the damage is less than the distance. An
 // index guesses the command from the slots that are still clean, and that one's score settles it.
+import ./bits { first_bit, has_bit, low_bits }
 import ./codewords { Codewords }
-import ./fit {
-  clearing_a_bit, without, count_faults, faults_are_ones, faults_in_slot, fits_best,
-  near_enough_is_best,
-}
-import ./grid { Grid, Jamming, ToneCount, has_bit, low_bits }
+import ./fit { count_faults, faults_are_ones, faults_in_slot, fits_best, near_enough_is_best }
+import ./grid { Grid, Jamming, ToneCount }
 import ./scoring { Best }
 
 part proofs/shortcut

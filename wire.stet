@@ -1,6 +1,7 @@
 // A home's power wiring, simulated a slot at a time.
 import random
-import ./grid { Grid, SlotError, ToneCount, has_bit, low_bits, max_tones }
+import ./bits { has_bit, low_bits }
+import ./grid { Grid, SlotError, ToneCount, max_tones }
 
 pub type Tone = Int where 0 <= it < max_tones
 pub type Period = Int where it >= 1

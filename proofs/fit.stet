@@ -1,44 +1,6 @@
 // How faults are counted a word at a time, and how far apart the distance keeps two scores.
 part of fit
 
-pub proof fn ones_are_bits(mask: u64, end: Int) {
-  require 0 <= end <= 64, every bit in end..64 { not has_bit(mask, bit) }
-  claim mask.count_ones() == range_list(0, end).count(bit => 0 <= bit < 64 and has_bit(mask, bit))
-
-  if end > 0 {
-    rest = without(mask, end - 1)
-    clearing_a_bit(mask, end - 1)
-    ones_are_bits(rest, end - 1)
-    count_same(
-      range_list(0, end - 1),
-      bit => 0 <= bit < 64 and has_bit(mask, bit),
-      bit => 0 <= bit < 64 and has_bit(rest, bit),
-    )
-  }
-}
-
-pub spec fn without(mask: u64, at: Int) -> u64 { mask & ~(u64(1) <<% at) }
-
-pub proof fn clearing_a_bit(mask: u64, at: Int) {
-  require 0 <= at < 64
-  claim without(mask, at).count_ones() == mask.count_ones() - Int(has_bit(mask, at)) by bits
-  claim not has_bit(without(mask, at), at) by bits
-  claim every bit in 0..64 {
-    bit == at or has_bit(without(mask, at), bit) == has_bit(mask, bit)
-  } by bits
-}
-
-// A mask with all of the first `end` bits, but perhaps one, has at least this many ones.
-pub proof fn nearly_full_mask(mask: u64, gap: Int, end: Int) {
-  require 0 <= end <= 64, gap >= 0, every bit in 0..end { bit == gap or has_bit(mask, bit) }
-  claim mask.count_ones() >= end - Int(gap < end and not has_bit(mask, gap))
-
-  if end > 0 {
-    clearing_a_bit(mask, end - 1)
-    nearly_full_mask(without(mask, end - 1), gap, end - 1)
-  }
-}
-
 // Has a bit for each of the slot's cells that isn't jammed.
 pub spec fn clear_cells(tones: ToneCount, jamming: Jamming, slot: Int) -> u64 {
   require 0 <= slot < max_tones

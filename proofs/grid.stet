@@ -1,45 +1,6 @@
 // Why the masks in Grid.jamming say what the cells do.
 part of grid
 
-pub proof fn full_word(word: u64, tones: ToneCount) {
-  require word <= low_bits(tones)
-  claim (word == low_bits(tones)) == every tone in 0..tones { has_bit(word, tone) }
-
-  gap = (word ^ low_bits(tones)).trailing_zeros()
-  prove if word != low_bits(tones) { gap < tones and not has_bit(word, gap) }
-}
-
-spec fn has_only(mask: u64, line: Int) -> Bool {
-  every bit in 0..max_tones { has_bit(mask, bit) == (bit == line) }
-}
-
-spec fn has_all_but(mask: u64, line: Int, tones: Int) -> Bool {
-  every bit in 0..max_tones { has_bit(mask, bit) == (bit < tones and bit != line) }
-}
-
-proof fn one_line(mask: u64) {
-  spec line = mask.trailing_zeros()
-
-  claim if mask.is_power_of_two() { line < max_tones and has_only(mask, line) } by bits
-  claim every at in 0..max_tones {
-    if has_only(mask, at) { mask.is_power_of_two() }
-  } by bits
-}
-
-proof fn all_lines_but_one(mask: u64, tones: ToneCount) {
-  require every bit in tones..max_tones { not has_bit(mask, bit) }
-
-  spec rest = mask ^ low_bits(tones)
-  spec line = rest.trailing_zeros()
-
-  claim if rest.is_power_of_two() { line < tones and has_all_but(mask, line, tones) }
-  claim every at in 0..tones {
-    if has_all_but(mask, at, tones) { rest.is_power_of_two() }
-  }
-
-  one_line(rest)
-}
-
 spec fn are_full_lines(grid: Grid, rows: u64, columns: u64) -> Bool {
   (every tone in 0..max_tones { has_bit(rows, tone) == grid.is_full_row(tone) })
     and every slot in 0..max_tones { has_bit(columns, slot) == grid.is_full_column(slot) }
@@ -87,8 +48,8 @@ proof fn lone_tone(grid: Grid, rows: u64, columns: u64) {
     alone_in_column(grid, rows, columns, tone, slot)
   }
 
-  one_line(rows)
-  all_lines_but_one(columns, grid.tones)
+  one_bit(rows)
+  all_bits_but_one(columns, grid.tones)
   if applies { prove has_bit(rows, rows.trailing_zeros()) }
 }
 
@@ -114,8 +75,8 @@ proof fn lone_slot(grid: Grid, rows: u64, columns: u64) {
     alone_in_row(grid, rows, columns, tone, slot)
   }
 
-  one_line(columns)
-  all_lines_but_one(rows, grid.tones)
+  one_bit(columns)
+  all_bits_but_one(rows, grid.tones)
   if applies { prove has_bit(columns, columns.trailing_zeros()) }
 }
 
@@ -173,8 +134,8 @@ proof fn lone_tone_besides(grid: Grid, ignored: u64, jamming: Jamming) {
     }
   }
 
-  one_line(whines)
-  all_lines_but_one(jamming.slots, grid.tones)
+  one_bit(whines)
+  all_bits_but_one(jamming.slots, grid.tones)
   if applies {
     prove has_bit(whines, whines.trailing_zeros())
     only_whine_is_alone(grid, ignored, jamming, whines.trailing_zeros(), clear.trailing_zeros())
@@ -233,7 +194,7 @@ proof fn ignored_tones_show(grid: Grid, ignored: u64, jamming: Jamming) {
   claim hidden == 0 or has_one_clear
   claim if has_one_clear { jamming.slots.count_ones() == grid.tones - 1 }
 
-  all_lines_but_one(jamming.slots, grid.tones)
+  all_bits_but_one(jamming.slots, grid.tones)
   count_all_but_one(jamming.slots, grid.tones)
   if hidden != 0 {
     spec tone = hidden.trailing_zeros()
@@ -246,11 +207,4 @@ proof fn ignored_tones_show(grid: Grid, ignored: u64, jamming: Jamming) {
       }
     }
   }
-}
-
-proof fn count_all_but_one(mask: u64, tones: ToneCount) {
-  claim if (mask ^ low_bits(tones)).is_power_of_two()
-      and (mask ^ low_bits(tones)).trailing_zeros() < tones {
-    mask.count_ones() == tones - 1
-  } by bits
 }

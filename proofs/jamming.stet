@@ -99,10 +99,6 @@ proof fn rival_has_faults(rival: [u8], word: [u8], heard: Grid, jamming: Jamming
   }
 }
 
-proof fn some_bit(mask: u64) {
-  claim mask.count_ones() > 0 or every bit in 0..64 { not has_bit(mask, bit) }
-}
-
 proof fn light_jamming_shows(word: [u8], heard: Grid, jamming: Jamming) {
   require is_word_under(word, heard, jamming), 2 < heard.tones, jamming.count() < heard.tones
   claim every tone in 0..heard.tones {

@@ -236,17 +236,6 @@ proof fn no_more_jamming_shows(word: [u8], frame: Grid, jamming: Jamming) {
   fewer_bits(frame.jamming().slots, jamming.slots)
 }
 
-proof fn fewer_bits(part: u64, whole: u64) {
-  require every bit in 0..64 {
-    if has_bit(part, bit) { has_bit(whole, bit) }
-  }
-
-  claim part.count_ones() <= whole.count_ones()
-
-  ones_are_bits(part, 64)
-  ones_are_bits(whole, 64)
-}
-
 // Every usable tone is marked, and each whine or click makes at most one tone unusable.
 proof fn light_jamming_leaves_the_marker(slots: [u64], word: [u8], whines: u64, clicks: [Bool]) {
   require is_message_under(slots, word, whines, clicks)
@@ -319,12 +308,7 @@ proof fn every_slot_fits(slots: [u64], tones: ToneCount) {
     every tone in tones..64 { not has_bit(slot, tone) }
   }
 
-  claim every slot in slots { slot <= low_bits(tones) } by { slot_fits(slot, tones) }
-}
-
-proof fn slot_fits(slot: u64, tones: ToneCount) {
-  claim slot <= low_bits(tones)
-    or any tone in 0..64 { tone >= tones and has_bit(slot, tone) } by bits
+  claim every slot in slots { slot <= low_bits(tones) } by { mask_fits(slot, tones) }
 }
 
 proof fn one_verdict(

@@ -57,8 +57,6 @@ proof fn slot_is_inside(tones: ToneCount, slot: Int) {
   place_of_slot(tones, 64 / tones, slot)
 }
 
-spec fn fits_in(word: u64, bits: Int) -> Bool { bits >= 64 or bits >= 0 and word >> bits == 0 }
-
 spec fn are_columns(columns: [u64], tones: Int) -> Bool {
   columns.size == tones and every column in columns { fits_in(column, tones) }
 }
@@ -78,31 +76,6 @@ proof fn rest_is_empty(columns: [u64], tones: Int, at: Int, end: Int) {
       filled(tones, end) - tones,
       tones,
     )
-  }
-}
-
-proof fn joined_fits(low: u64, high: u64, shift: Int, bits: Int) {
-  require shift >= 0, bits >= 1, shift + bits <= 64
-  claim if fits_in(low, shift) and fits_in(high, bits) {
-    fits_in(low | (high <<% shift), shift + bits)
-  } by bits
-}
-
-proof fn joined_ones(low: u64, high: u64, shift: Int, bits: Int) {
-  require shift >= 0, bits >= 1, shift + bits <= 64, fits_in(low, shift), fits_in(high, bits)
-  claim (low | (high <<% shift)).count_ones() == low.count_ones() + high.count_ones()
-  decreases bits
-
-  prove (low | ((high & 1) <<% shift)).count_ones() == low.count_ones() + Int(high & 1) by bits
-  prove high.count_ones() == (high >> 1).count_ones() + Int(high & 1) by bits
-
-  if bits == 1 {
-    prove high & 1 == high and high >> 1 == 0 by bits
-  } else {
-    prove fits_in(low | ((high & 1) <<% shift), shift + 1) and fits_in(high >> 1, bits - 1) by bits
-    prove low | ((high & 1) <<% shift) | ((high >> 1) <<% (shift + 1))
-      == low | (high <<% shift) by bits
-    joined_ones(low | ((high & 1) <<% shift), high >> 1, shift + 1, bits - 1)
   }
 }
 

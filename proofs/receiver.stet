@@ -21,12 +21,3 @@ pub proof fn what_is_left_out(frame: Grid, ignored: u64) {
 
   counts_add(frame.jamming_besides(ignored).tones, ignored)
 }
-
-proof fn counts_add(one: u64, other: u64) {
-  require every bit in 0..64 { not (has_bit(one, bit) and has_bit(other, bit)) }
-  claim (one | other).count_ones() == one.count_ones() + other.count_ones()
-
-  ones_are_bits(one, 64)
-  ones_are_bits(other, 64)
-  ones_are_bits(one | other, 64)
-}

@@ -57,12 +57,6 @@ spec fn are_clean(mask: u64, slots: [u64], clear_tones: u64) -> Bool {
   }
 }
 
-proof fn first_bit(mask: u64) {
-  claim if mask != 0 {
-    mask.trailing_zeros() < 64 and has_bit(mask, mask.trailing_zeros())
-  } by bits
-}
-
 proof fn reading_a_slot(unread: u64, slots: [u64], clear_tones: u64, tones: ToneCount) {
   require are_clean(unread, slots, clear_tones),
     unread.count_ones() > 0,

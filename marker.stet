@@ -23,7 +23,7 @@ pub fn has_marker(slots: [u64], tones: ToneCount) -> Bool {
   var whines = all
   for done, heard in slots {
     invariant every tone in 0..tones {
-      has_bit(whines, tone) == every at in 0..done { is_heard(slots, tone, at) }
+      has_bit(whines, tone) == every at in 0..done { has_tone(slots, tone, at) }
     }
 
     whines &= heard
@@ -62,21 +62,21 @@ pub spec fn shows_marker(slots: [u64], tones: Int) -> Bool {
 }
 
 pub spec fn is_usable(slots: [u64], tones: Int, tone: Int) -> Bool {
-  not (every at in 0..slots.size { is_heard(slots, tone, at) })
+  not (every at in 0..slots.size { has_tone(slots, tone, at) })
     and not has_every_tone(slots, tones, 2 * tone + 1)
     and not has_every_tone(slots, tones, 2 * tone + 2)
 }
 
 pub spec fn is_marked(slots: [u64], tones: Int, tone: Int) -> Bool {
   is_usable(slots, tones, tone)
-    and is_heard(slots, tone, 2 * tone + 1)
-    and is_heard(slots, tone, 2 * tone + 2)
+    and has_tone(slots, tone, 2 * tone + 1)
+    and has_tone(slots, tone, 2 * tone + 2)
 }
 
 pub spec fn has_every_tone(slots: [u64], tones: Int, at: Int) -> Bool {
-  every tone in 0..tones { is_heard(slots, tone, at) }
+  every tone in 0..tones { has_tone(slots, tone, at) }
 }
 
-pub spec fn is_heard(slots: [u64], tone: Int, at: Int) -> Bool {
+pub spec fn has_tone(slots: [u64], tone: Int, at: Int) -> Bool {
   0 <= tone < max_tones and 0 <= at < slots.size and has_bit(slots[at], tone)
 }

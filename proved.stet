@@ -6,12 +6,12 @@ import ./bits {
 }
 import ./codewords { slots_apart, uses_each_tone_once }
 import ./fit {
-  count_faults, is_fault, is_jammed, jammed_cells_are_heard, no_faults, wholly_jammed_is_near,
-  no_tone_repeats, slot_of, scores_keep_apart,
+  count_faults, is_fault, is_heard, is_jammed, jammed_cells_are_heard, no_faults,
+  wholly_jammed_is_near, no_tone_repeats, slot_of, scores_keep_apart,
 }
 import ./grid { Grid, Jamming, ToneCount, third }
 import ./mains { Codebook, Decoded, Receiver, Report, SlotError }
-import ./marker { is_heard, is_in_message, is_marked, is_usable, shows_marker }
+import ./marker { has_tone, is_in_message, is_marked, is_usable, shows_marker }
 import ./receiver { is_mostly_heard, is_verdict, what_is_left_out }
 
 part proofs/jamming, proofs/listening

@@ -54,7 +54,7 @@ pub fn Scorer.new(code: Codewords) -> Scorer {
 // Returns none if several codewords tie for the fewest faults.
 pub fn Scorer.best(self, grid: Grid, jamming: Jamming) -> Best? {
   require grid.tones == @tones
-  claim is_verdict(result, @code.words, grid, jamming)
+  claim is_best_or_tie(result, @code.words, grid, jamming)
 
   // The usual widths get their own copies, which have less scratch space to clear.
   match @width {
@@ -64,9 +64,9 @@ pub fn Scorer.best(self, grid: Grid, jamming: Jamming) -> Best? {
   }
 }
 
-// The verdict names the command that fits best, and is none only if no one command does.
-pub spec fn is_verdict(verdict: Best?, words: [List<u8>], grid: Grid, jamming: Jamming) -> Bool {
-  match verdict {
+// The answer names the command that fits best, and is none only if no one command does.
+pub spec fn is_best_or_tie(answer: Best?, words: [List<u8>], grid: Grid, jamming: Jamming) -> Bool {
+  match answer {
     some(best) => fits_best(words, best.command, grid, jamming)
       and best.faults == count_faults(words[best.command], grid, jamming)
     none => every command in 0..words.size { not fits_best(words, command, grid, jamming) }
@@ -76,7 +76,7 @@ pub spec fn is_verdict(verdict: Best?, words: [List<u8>], grid: Grid, jamming: J
 simd fn Scorer.scan<room>(self, grid: Grid, jamming: Jamming) -> Best? {
   require @width <= room
   proved require grid.tones == @tones
-  claim is_verdict(result, @code.words, grid, jamming)
+  claim is_best_or_tie(result, @code.words, grid, jamming)
 
   width = if room == 1 { 1 } else { @width }
   clear_tones = low_bits(@tones) & ~jamming.tones
@@ -105,7 +105,7 @@ simd fn Scorer.scan<room>(self, grid: Grid, jamming: Jamming) -> Best? {
   }
 
   best = leaders.best(proof_only(scores))
-  proof scores_give_verdict(best, @code.words, grid, jamming)
+  proof scores_give_best_or_tie(best, @code.words, grid, jamming)
   best
 }
 

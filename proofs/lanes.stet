@@ -250,8 +250,8 @@ spec fn is_lowest(scores: [Int], command: Int) -> Bool {
     and every other in 0..scores.size { other == command or scores[command] < scores[other] }
 }
 
-spec fn is_lowest_or_tie(verdict: Best?, scores: [Int]) -> Bool {
-  match verdict {
+spec fn is_lowest_or_tie(answer: Best?, scores: [Int]) -> Bool {
+  match answer {
     some(best) => is_lowest(scores, best.command) and best.faults == scores[best.command]
     none => every command in 0..scores.size { not is_lowest(scores, command) }
   }
@@ -279,7 +279,7 @@ proof fn lanes_tie(leaders: Leaders, scores: [Int], first: Int, second: Int) {
   claim every command in 0..scores.size { not is_lowest(scores, command) }
 }
 
-proof fn scores_give_verdict(verdict: Best?, words: [List<u8>], grid: Grid, jamming: Jamming) {
-  require is_lowest_or_tie(verdict, scores_of(words, grid, jamming))
-  claim is_verdict(verdict, words, grid, jamming)
+proof fn scores_give_best_or_tie(answer: Best?, words: [List<u8>], grid: Grid, jamming: Jamming) {
+  require is_lowest_or_tie(answer, scores_of(words, grid, jamming))
+  claim is_best_or_tie(answer, words, grid, jamming)
 }

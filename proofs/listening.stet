@@ -105,7 +105,7 @@ proof fn whole_word_is_mostly_heard(word: [u8], frame: Grid, lines: Jamming) {
   count_same(
     slots,
     slot => not is_jammed(lines, word[slot], slot),
-    slot => not is_jammed(lines, word[slot], slot) and fit.is_heard(frame, word[slot], slot),
+    slot => not is_jammed(lines, word[slot], slot) and is_heard(frame, word[slot], slot),
   )
   count_range(slots, slot => not is_jammed(lines, word[slot], slot))
   if every slot in 0..frame.tones { is_jammed(lines, word[slot], slot) } {
@@ -150,7 +150,7 @@ spec fn is_message_under(slots: [u64], word: [u8], whines: u64, clicks: [Bool]) 
     and clicks.size == slots.size
     and every at in 0..slots.size {
       every tone in 0..word.size {
-        is_heard(slots, tone, at)
+        has_tone(slots, tone, at)
           == (has_bit(whines, tone) or clicks[at] or is_in_message(word, tone, at))
       }
     }
@@ -266,7 +266,7 @@ proof fn clear_tone_is_usable(slots: [u64], word: [u8], whines: u64, clicks: [Bo
     or is_usable(slots, word.size, tone)
 
   spec n = word.size
-  if not has_bit(whines, tone) and every at in 0..slots.size { is_heard(slots, tone, at) } {
+  if not has_bit(whines, tone) and every at in 0..slots.size { has_tone(slots, tone, at) } {
     nearly_all_click(clicks, 2 * tone + 1, 2 * n + 2)
   }
 

@@ -15,6 +15,15 @@ pub spec fn is_heard(heard: Grid, tone: Int, slot: Int) -> Bool {
   0 <= tone < heard.tones and 0 <= slot < heard.tones and heard.has(tone, slot)
 }
 
+// Every cell in these lines is heard.
+pub spec fn are_full(heard: Grid, lines: Jamming) -> Bool {
+  every tone in 0..heard.tones {
+    every slot in 0..heard.tones {
+      if is_jammed(lines, tone, slot) { heard.has(tone, slot) }
+    }
+  }
+}
+
 pub spec fn is_sent(word: [u8], tone: Int, slot: Int) -> Bool {
   0 <= slot < word.size and word[slot] == tone
 }

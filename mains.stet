@@ -5,7 +5,7 @@ pub module
 
 import ./bits { has_bit }
 import ./codewords { Codewords, slots_apart, uses_each_tone_once }
-import ./fit { count_faults, count_missing, count_stray, faults_are_missing_or_stray }
+import ./fit { are_full, count_faults, count_missing, count_stray, faults_are_missing_or_stray }
 import ./grid
 import ./marker { frame_start, is_in_message, marker_slot, message_size }
 import ./receiver
@@ -255,15 +255,40 @@ pub fn Codebook.decode(self, heard: Grid) -> Decoded {
   }
 
   jamming = heard.jamming()
-  found = @shortcut.best(@code, heard, jamming) else @scorer.best(heard, jamming)
-  best = found else return :undecodable(jamming)
-  command = best.command
-  proof faults_are_missing_or_stray(@codeword(command), heard)
-  if best.faults == 0 {
-    return :exact(Reception { command, interference: Interference { jamming } })
+  best = @best_fit(heard, jamming) else return :undecodable(jamming)
+  reception = Reception {
+    command: best.command,
+    interference: Interference { jamming, missing: best.missing, stray: best.stray },
   }
 
-  // Jammed cells are all heard, so none of them is counted here.
+  if best.faults() == 0 { :exact(reception) } else { :nearest(reception) }
+}
+
+// A command, and how its codeword differs from a grid outside the lines that were left out.
+internal data BestFit { command: Size, missing: Size = 0, stray: Size = 0 }
+
+internal fn BestFit.faults(self) -> Int { @missing + @stray }
+
+// Finds the command that fits best outside these lines, or none if several tie.
+internal inline fn Codebook.best_fit(self, heard: Grid, left_out: Jamming) -> BestFit? {
+  require heard.tones == @tones()
+  proved require are_full(heard, left_out)
+  claim never panics
+  claim terminates
+  claim match result {
+    some(best) => @fits_best_outside(best.command, heard, left_out)
+      and best.missing == count_missing(@codeword(best.command), heard)
+      and best.stray == count_stray(@codeword(best.command), heard, left_out)
+      and best.faults() == count_faults(@codeword(best.command), heard, left_out)
+    none => every command in 0..@commands() { not @fits_best_outside(command, heard, left_out) }
+  }
+
+  best = try (@shortcut.best(@code, heard, left_out) else @scorer.best(heard, left_out))
+  command = best.command
+  proof faults_are_missing_or_stray(@codeword(command), heard, left_out)
+  if best.faults == 0 { return BestFit { command } }
+
+  // The cells that are left out are all heard, so none of them is counted here.
   var missing = 0
   for slot, tone in @codeword(command) {
     invariant missing == count_missing(@codeword(command)[..slot], heard)
@@ -271,8 +296,16 @@ pub fn Codebook.decode(self, heard: Grid) -> Decoded {
     missing += Int(not heard.has(tone, slot))
   }
 
-  interference = Interference { jamming, missing, stray: best.faults - missing }
-  :nearest(Reception { command, interference })
+  BestFit { command, missing, stray: best.faults - missing }
+}
+
+internal spec fn Codebook.fits_best_outside(
+  self,
+  command: Int,
+  heard: Grid,
+  lines: Jamming,
+) -> Bool {
+  fit.fits_best(@code.words, command, heard, lines)
 }
 
 // Counts the cells, outside the jamming that the grid shows, where it differs from the codeword.

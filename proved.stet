@@ -1,8 +1,8 @@
 // The rules in NOTES.md that take several calls. This file is only here for its proofs, and users
 // can't import it.
 import ./bits {
-  clearing_a_bit, fewer_bits, has_bit, low_bits, mask_fits, nearly_full_mask, ones_are_bits,
-  some_bit, without,
+  clearing_a_bit, counts_add, fewer_bits, has_bit, low_bits, mask_fits, nearly_full_mask,
+  ones_are_bits, some_bit, without,
 }
 import ./codewords { slots_apart, uses_each_tone_once }
 import ./fit {
@@ -12,7 +12,7 @@ import ./fit {
 import ./grid { Grid, Jamming, ToneCount, third }
 import ./mains { Codebook, Decoded, Receiver, Report, SlotError }
 import ./marker { has_tone, is_in_message, is_marked, is_usable, shows_marker }
-import ./receiver { is_mostly_heard, is_verdict, what_is_left_out }
+import ./receiver { is_mostly_heard, is_verdict, lines_left_out }
 
 part proofs/jamming, proofs/listening
 

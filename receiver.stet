@@ -1,8 +1,6 @@
 // Listens to a wire a slot at a time, and reports the messages on it.
-import ./bits { counts_add, has_bit, low_bits, ones_are_bits }
-import ./fit {
-  count_faults, count_missing, count_stray, faults_are_missing_or_stray, is_heard, is_jammed,
-}
+import ./bits { has_bit, low_bits, ones_are_bits }
+import ./fit { count_faults, count_missing, count_stray, is_heard, is_jammed }
 import ./grid { Grid, Jamming, SlotError }
 import ./mains { Codebook, Interference }
 import ./marker { frame_start, has_marker, message_size, shows_marker }
@@ -115,7 +113,7 @@ pub fn Receiver.hear(edit self, slot: u64) -> Report? fails SlotError {
   }
 
   // Decoding's time depends on the number of commands, so it waits for a marker.
-  claim if succeeds and result is none { Codebook.decode never called }
+  claim if succeeds and result is none { Codebook.best_fit never called }
 
   tones = @book.tones()
   if slot > low_bits(tones) {
@@ -140,43 +138,39 @@ fn judge(book: Codebook, ignored: u64, frame: Grid, first_slot: Int) -> Report {
   claim never panics
   claim is_verdict(result, book, ignored, frame, first_slot)
 
+  // An ignored tone hides as much as a whine, so it's left out with the jamming. It isn't reported.
   jamming = frame.jamming_besides(ignored)
-  proof what_is_left_out(frame, ignored)
-  if book.decode(frame) is :exact(got) | :nearest(got) {
-    proof faults_are_missing_or_stray(book.codeword(got.command), frame)
-    interference = Interference { ..got.interference, jamming }
-    lines = Jamming { ..jamming, tones: jamming.tones | ignored }
-    if is_trusted(book, ignored, interference)
-        and hears_most(book.codeword(got.command), frame, lines) {
-      return :delivered(Delivery { first_slot, command: got.command, interference })
-    }
+  left_out = Jamming { ..jamming, tones: jamming.tones | ignored }
+  if book.best_fit(frame, left_out) is some(best)
+      and is_light_damage(book, left_out.count() + best.faults())
+      and hears_most(book.codeword(best.command), frame, left_out) {
+    interference = Interference { jamming, missing: best.missing, stray: best.stray }
+    return :delivered(Delivery { first_slot, command: best.command, interference })
   }
 
   :garbled(Loss { first_slot, jamming })
 }
 
 // Damage that reaches the distance may hide a command that the sender has added. A lone codeword's
-// distance can be over the tones, and damage that reaches those may mean that nothing was sent. An
-// ignored tone hides as much as a whine, so it counts though it isn't reported.
-fn is_trusted(book: Codebook, ignored: u64, interference: Interference) -> Bool {
-  lines = ignored.count_ones() + interference.jamming.count()
-  damage = lines + interference.missing + interference.stray
+// distance can be over the tones, and damage that reaches those may mean that nothing was sent.
+fn is_light_damage(book: Codebook, damage: Int) -> Bool {
   damage < book.distance() and damage < book.tones()
 }
 
 // A large distance lets a frame that's nearly silent pass for a command with many tones missing. So
-// more than half of the codeword's tones outside these lines have to be heard.
-fn hears_most(word: [u8], frame: Grid, lines: Jamming) -> Bool {
+// more than half of the codeword's tones that aren't left out have to be heard.
+fn hears_most(word: [u8], frame: Grid, left_out: Jamming) -> Bool {
   proved require word.size == frame.tones, every tone in word { tone < frame.tones }
-  claim result == is_mostly_heard(word, frame, lines)
+  claim result == is_mostly_heard(word, frame, left_out)
 
   var clear = 0, heard = 0
   for slot, tone in word {
-    invariant clear == range_list(0, slot).count(done => not is_jammed(lines, word[done], done))
-    invariant heard == range_list(0, slot)
-      .count(done => not is_jammed(lines, word[done], done) and is_heard(frame, word[done], done))
+    invariant clear == range_list(0, slot).count(done => not is_jammed(left_out, word[done], done))
+    invariant heard == range_list(0, slot).count(
+      done => not is_jammed(left_out, word[done], done) and is_heard(frame, word[done], done)
+    )
 
-    if has_bit(lines.tones, tone) or has_bit(lines.slots, slot) { continue }
+    if has_bit(left_out.tones, tone) or has_bit(left_out.slots, slot) { continue }
     clear += 1
     heard += Int(frame.has(tone, slot))
   }
@@ -200,7 +194,7 @@ pub spec fn is_verdict(
       and got.interference.jamming == frame.jamming_besides(ignored)
       and got.interference.missing == count_missing(book.codeword(got.command), frame)
       and got.interference.stray
-        == count_stray(book.codeword(got.command), frame, left_out(frame, ignored))
+        == count_stray(book.codeword(got.command), frame, lines_left_out(frame, ignored))
     :garbled(lost) => lost.first_slot == first_slot
       and lost.jamming == frame.jamming_besides(ignored)
       and every command in 0..book.commands() { not is_deliverable(book, ignored, command, frame) }
@@ -211,7 +205,7 @@ pub spec fn is_deliverable(book: Codebook, ignored: u64, command: Int, frame: Gr
   require frame.fills(ignored)
 
   if not (0 <= command < book.commands()) { return false }
-  lines = left_out(frame, ignored)
+  lines = lines_left_out(frame, ignored)
   faults = count_faults(book.codeword(command), frame, lines)
   lines.count() + faults < min(book.distance(), book.tones())
     and is_mostly_heard(book.codeword(command), frame, lines)
@@ -232,7 +226,7 @@ pub spec fn is_mostly_heard(word: [u8], frame: Grid, lines: Jamming) -> Bool {
 }
 
 // The ignored tones, and the lines that are jammed.
-pub spec fn left_out(frame: Grid, ignored: u64) -> Jamming {
+pub spec fn lines_left_out(frame: Grid, ignored: u64) -> Jamming {
   require frame.fills(ignored)
 
   jamming = frame.jamming_besides(ignored)

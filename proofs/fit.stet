@@ -162,20 +162,15 @@ pub proof fn near_enough_is_best(code: Codewords, command: Int, heard: Grid, jam
 }
 
 // The jamming that a grid shows is only ever in lines that are full.
-pub proof fn jammed_cells_are_heard(heard: Grid) {
-  claim every tone in 0..heard.tones {
-    every slot in 0..heard.tones {
-      if is_jammed(heard.jamming(), tone, slot) { heard.has(tone, slot) }
-    }
-  }
-}
+pub proof fn jammed_cells_are_heard(heard: Grid) { claim are_full(heard, heard.jamming()) }
 
-pub proof fn faults_are_missing_or_stray(word: [u8], heard: Grid) {
+pub proof fn faults_are_missing_or_stray(word: [u8], heard: Grid, lines: Jamming) {
   require word.size == heard.tones, every tone in word { tone < heard.tones }
-  claim count_faults(word, heard, heard.jamming())
-    == count_missing(word, heard) + count_stray(word, heard, heard.jamming())
+  require are_full(heard, lines)
+  claim count_faults(word, heard, lines)
+    == count_missing(word, heard) + count_stray(word, heard, lines)
 
-  faults_split(word, heard, heard.jamming(), heard.tones)
+  faults_split(word, heard, lines, heard.tones)
 }
 
 proof fn faults_split(word: [u8], heard: Grid, jamming: Jamming, end: Int) {

@@ -95,6 +95,19 @@ proof fn message_is_judged(
   }
 }
 
+// A receiver leaves out the lines that `decode` would, except in a frame that's too damaged to
+// deliver. So what's known of decoding a jammed codeword holds for it too.
+proof fn what_is_left_out(frame: Grid, ignored: u64) {
+  require frame.fills(ignored)
+
+  spec lines = lines_left_out(frame, ignored)
+
+  claim lines == frame.jamming()
+    or (lines.count() >= frame.tones and frame.jamming().count() >= frame.tones - 1)
+
+  counts_add(frame.jamming_besides(ignored).tones, ignored)
+}
+
 // Every clear tone is heard, and it would take a line for each tone to leave none clear.
 proof fn whole_word_is_mostly_heard(word: [u8], frame: Grid, lines: Jamming) {
   require uses_each_tone_once(word, frame.tones), lines.count() < frame.tones

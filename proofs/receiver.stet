@@ -1,4 +1,4 @@
-// Why a receiver's masks say what its list and its frame do.
+// Why a receiver's mask says what its list does.
 part of receiver
 
 proof fn tones_left(ignored: u64, tones: [Int], n: Int) {
@@ -7,17 +7,4 @@ proof fn tones_left(ignored: u64, tones: [Int], n: Int) {
   claim range_list(0, n).count(tone => not tones.has(tone)) == n - ignored.count_ones()
 
   ones_are_bits(ignored, n)
-}
-
-// The decoder leaves out the right lines, except in a frame that's too damaged to deliver.
-pub proof fn what_is_left_out(frame: Grid, ignored: u64) {
-  require frame.fills(ignored)
-
-  spec lines = left_out(frame, ignored)
-
-  claim lines.count() == ignored.count_ones() + frame.jamming_besides(ignored).count()
-  claim lines == frame.jamming()
-    or (lines.count() >= frame.tones and frame.jamming().count() >= frame.tones - 1)
-
-  counts_add(frame.jamming_besides(ignored).tones, ignored)
 }

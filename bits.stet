@@ -34,6 +34,14 @@ pub spec fn fits_in(mask: u64, width: Int) -> Bool {
   width >= 64 or width >= 0 and mask >> width == 0
 }
 
+// Masks with the same bits are equal.
+pub proof fn same_bits(one: u64, other: u64) {
+  require every bit in 0..64 { has_bit(one, bit) == has_bit(other, bit) }
+  claim one == other
+
+  first_bit(one ^ other)
+}
+
 // The trailing zeros end at a bit that the mask has.
 pub proof fn first_bit(mask: u64) {
   claim if mask != 0 {
@@ -172,12 +180,4 @@ pub proof fn nearly_full_mask(mask: u64, gap: Int, end: Int) {
     clearing_a_bit(mask, end - 1)
     nearly_full_mask(without(mask, end - 1), gap, end - 1)
   }
-}
-
-// A mask that lacks just one of the low bits has a one for each of the others.
-pub proof fn count_all_but_one(mask: u64, width: Width) {
-  claim if (mask ^ low_bits(width)).is_power_of_two()
-      and (mask ^ low_bits(width)).trailing_zeros() < width {
-    mask.count_ones() == width - 1
-  } by bits
 }

@@ -1,6 +1,6 @@
 // The grid of tones heard over time, and the jamming that shows in it.
 import ./bits {
-  all_bits_but_one, count_all_but_one, full_mask, has_all_but, has_bit, has_only, low_bits,
+  all_bits_but_one, full_mask, has_all_but, has_bit, has_only, low_bits, mask_fits,
   nearly_full_mask, one_bit,
 }
 
@@ -155,12 +155,24 @@ pub fn Grid.jamming(self) -> Jamming {
   claim every tone in 0..max_tones { has_bit(result.tones, tone) == @shows_whine(tone) }
   claim every slot in 0..max_tones { has_bit(result.slots, slot) == @shows_click(slot) }
 
+  @jamming_besides(0)
+}
+
+// Finds the jamming that the other tones show, in a grid whose ignored rows have been filled.
+internal inline fn Grid.jamming_besides(self, ignored: u64) -> Jamming {
+  proved require @fills(ignored)
+  claim every tone in 0..max_tones {
+    has_bit(result.tones, tone) == @shows_whine_besides(ignored, tone)
+  }
+
+  claim every slot in 0..max_tones { has_bit(result.slots, slot) == @shows_click(slot) }
+
   all = low_bits(@tones)
-  var tones = all, slots: u64 = 0
+  var rows = all, slots: u64 = 0
   for slot in 0..@tones {
-    // `tones` has the rows that are full so far.
+    // `rows` has those that are full so far.
     invariant every tone in 0..max_tones {
-      has_bit(tones, tone) == (tone < @tones and every done in 0..slot { @has(tone, done) })
+      has_bit(rows, tone) == (tone < @tones and every done in 0..slot { @has(tone, done) })
     }
 
     // The prover can find this one, but only by its longer search.
@@ -169,57 +181,34 @@ pub fn Grid.jamming(self) -> Jamming {
     }
 
     proof full_mask(@columns[slot], @tones)
-    tones &= @columns[slot]
+    rows &= @columns[slot]
     slots |= u64(@columns[slot] == all) << slot
   }
 
-  proof lone_tone(self, tones, slots)
-  proof lone_slot(self, tones, slots)
+  tones = rows & ~ignored
+  proof lone_tone(self, ignored, rows, slots)
+  proof lone_slot(self, rows, slots)
+  proof two_tones_read_either_way(self, ignored, rows, slots)
 
   // When one slot is left, the tone that was sent in it fills its own row, and isn't a whine. The
   // same goes for the slot of the one tone that's left.
   if (slots ^ all).is_power_of_two() and tones.is_power_of_two() { return Jamming { slots } }
-  if (tones ^ all).is_power_of_two() and slots.is_power_of_two() { return Jamming { tones } }
+  if (rows ^ all).is_power_of_two() and slots.is_power_of_two() { return Jamming { tones } }
   Jamming { tones, slots }
 }
 
-// Finds the jamming that the other tones show, in a grid whose ignored rows have been filled.
-internal fn Grid.jamming_besides(self, ignored: u64) -> Jamming {
-  proved require @fills(ignored)
-  claim every tone in 0..max_tones {
-    has_bit(result.tones, tone) == @shows_whine_besides(ignored, tone)
-  }
-
-  claim result.slots == @jamming().slots
-  claim if ignored == 0 { result == @jamming() }
-
-  // With the ignored tones, it's what `jamming` finds, unless just one slot is clear.
-  claim (result.tones | ignored) == @jamming().tones
-    or (ignored != 0 and result.slots.count_ones() == @tones - 1)
-
-  jamming = @jamming()
-  whines = jamming.tones & ~ignored
-  proof other_whines_show(self, ignored, jamming)
-  proof ignored_tones_show(self, ignored, jamming)
-
-  // The filled rows keep `jamming` from seeing that a tone is alone in the only clear slot.
-  is_signal = (jamming.slots ^ low_bits(@tones)).is_power_of_two() and whines.is_power_of_two()
-  Jamming { tones: if is_signal { 0 } else { whines }, slots: jamming.slots }
-}
-
-// A full row is a whine, unless it's just the one tone that was heard in the only clear slot.
-pub spec fn Grid.shows_whine(self, tone: Int) -> Bool {
-  @is_full_row(tone) and not any slot in 0..@tones { @is_alone_in_column(tone, slot) }
-}
-
-// The same, going by just the tones that aren't ignored.
+// A full row is a whine, unless it's ignored, or it's just the one tone that was heard in the only
+// clear slot.
 pub spec fn Grid.shows_whine_besides(self, ignored: u64, tone: Int) -> Bool {
   @is_full_row(tone)
     and not has_bit(ignored, tone)
     and not any slot in 0..@tones { @is_alone_besides(ignored, tone, slot) }
 }
 
-// The same goes for a full column. With two tones a grid can be read either way, and it's a click.
+pub spec fn Grid.shows_whine(self, tone: Int) -> Bool { @shows_whine_besides(0, tone) }
+
+// A full column is a click, unless it's just the one slot that has the only clear tone. With two
+// tones a grid can be read either way, and it's a click.
 pub spec fn Grid.shows_click(self, slot: Int) -> Bool {
   @is_full_column(slot)
     and (@tones == 2 or not any tone in 0..@tones { @is_alone_in_row(tone, slot) })
@@ -233,13 +222,7 @@ pub spec fn Grid.is_full_column(self, slot: Int) -> Bool {
   0 <= slot < @tones and every tone in 0..@tones { @has(tone, slot) }
 }
 
-// This is the only tone in its slot, and all the other slots are full.
-pub spec fn Grid.is_alone_in_column(self, tone: Int, slot: Int) -> Bool {
-  every row in 0..@tones {
-    every column in 0..@tones { @has(row, column) == (column != slot or row == tone) }
-  }
-}
-
+// Apart from the ignored tones, this is the only one in its slot, and all the other slots are full.
 pub spec fn Grid.is_alone_besides(self, ignored: u64, tone: Int, slot: Int) -> Bool {
   every row in 0..@tones {
     every column in 0..@tones {
@@ -248,17 +231,21 @@ pub spec fn Grid.is_alone_besides(self, ignored: u64, tone: Int, slot: Int) -> B
   }
 }
 
-// Each ignored tone has a full row, and at least two tones aren't ignored.
-pub spec fn Grid.fills(self, ignored: u64) -> Bool {
-  ignored.count_ones() <= @tones - 2 and every tone in 0..max_tones {
-    if has_bit(ignored, tone) { @is_full_row(tone) }
-  }
+pub spec fn Grid.is_alone_in_column(self, tone: Int, slot: Int) -> Bool {
+  @is_alone_besides(0, tone, slot)
 }
 
 // This is the only slot with its tone, and all the other tones fill their rows.
 pub spec fn Grid.is_alone_in_row(self, tone: Int, slot: Int) -> Bool {
   every row in 0..@tones {
     every column in 0..@tones { @has(row, column) == (row != tone or column == slot) }
+  }
+}
+
+// Each ignored tone has a full row, and at least two tones aren't ignored.
+pub spec fn Grid.fills(self, ignored: u64) -> Bool {
+  ignored.count_ones() <= @tones - 2 and every tone in 0..max_tones {
+    if has_bit(ignored, tone) { @is_full_row(tone) }
   }
 }
 

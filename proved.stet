@@ -2,14 +2,14 @@
 // can't import it.
 import ./bits {
   clearing_a_bit, counts_add, fewer_bits, has_bit, low_bits, mask_fits, nearly_full_mask,
-  ones_are_bits, some_bit, without,
+  ones_are_bits, same_bits, some_bit, without,
 }
 import ./codewords { slots_apart, uses_each_tone_once }
 import ./fit {
   count_faults, is_fault, is_heard, is_jammed, jammed_cells_are_heard, no_faults,
   wholly_jammed_is_near, no_tone_repeats, slot_of, scores_keep_apart,
 }
-import ./grid { Grid, Jamming, ToneCount, third }
+import ./grid { Grid, Jamming, ToneCount }
 import ./mains { Codebook, Decoded, Receiver, Report, SlotError }
 import ./marker { has_tone, is_in_message, is_marked, is_usable, shows_marker }
 import ./receiver { is_mostly_heard, is_verdict, lines_left_out }

@@ -34,13 +34,20 @@ proof fn whine_is_discounted(word: [u8], heard: Grid, jamming: Jamming, tone: In
     if heard.is_alone_in_column(tone, clear) { word[slot] == tone or heard.shows_click(slot) }
   } by {
     prove heard.has(word[clear], clear)
-    if slot != clear { lone_tone_leaves_clicks(heard, tone, clear, slot) }
+    if slot != clear { lone_tone_leaves_clicks(heard, 0, tone, clear, slot) }
   }
 }
 
-proof fn lone_tone_leaves_clicks(heard: Grid, tone: Int, clear: Int, slot: Int) {
+// One of the first three lines, and neither of these.
+spec fn third(one: Int, other: Int) -> Int {
+  claim 0 <= result < 3 and result != one and result != other
+
+  if one != 0 and other != 0 { 0 } else if one != 1 and other != 1 { 1 } else { 2 }
+}
+
+proof fn lone_tone_leaves_clicks(heard: Grid, ignored: u64, tone: Int, clear: Int, slot: Int) {
   require 0 <= tone < heard.tones, 0 <= clear < heard.tones, 0 <= slot < heard.tones, slot != clear
-  require heard.is_alone_in_column(tone, clear)
+  require heard.fills(ignored), heard.is_alone_besides(ignored, tone, clear)
   claim heard.shows_click(slot)
 
   if heard.tones > 2 {
@@ -233,7 +240,7 @@ proof fn hidden_line_is_the_last(heard: Grid, tone: Int, slot: Int) {
     if heard.is_alone_in_column(tone, clear) { shown.count() >= heard.tones - 1 }
   } by {
     prove every other in 0..heard.tones { other == clear or has_bit(shown.slots, other) } by {
-      if other != clear { lone_tone_leaves_clicks(heard, tone, clear, other) }
+      if other != clear { lone_tone_leaves_clicks(heard, 0, tone, clear, other) }
     }
 
     nearly_full_mask(shown.slots, clear, heard.tones)

@@ -105,7 +105,38 @@ proof fn what_is_left_out(frame: Grid, ignored: u64) {
   claim lines == frame.jamming()
     or (lines.count() >= frame.tones and frame.jamming().count() >= frame.tones - 1)
 
-  counts_add(frame.jamming_besides(ignored).tones, ignored)
+  spec shown = frame.jamming()
+  spec besides = frame.jamming_besides(ignored)
+  same_bits(besides.slots, shown.slots)
+  if ignored != 0 and shown.slots.count_ones() >= frame.tones - 1 {
+    counts_add(besides.tones, ignored)
+  } else {
+    prove every tone in 0..64 { has_bit(lines.tones, tone) == has_bit(shown.tones, tone) } by {
+      if ignored != 0 and frame.is_full_row(tone) {
+        no_tone_is_alone(frame, 0, tone)
+        if not has_bit(ignored, tone) { no_tone_is_alone(frame, ignored, tone) }
+      }
+    }
+
+    same_bits(lines.tones, shown.tones)
+  }
+}
+
+// A tone is alone in its slot only if all of the others show a click.
+proof fn no_tone_is_alone(frame: Grid, ignored: u64, tone: Int) {
+  require frame.fills(ignored), 0 <= tone < frame.tones
+  require frame.jamming().slots.count_ones() < frame.tones - 1
+  claim every clear in 0..frame.tones { not frame.is_alone_besides(ignored, tone, clear) } by {
+    if frame.is_alone_besides(ignored, tone, clear) {
+      prove every slot in 0..frame.tones {
+        slot == clear or has_bit(frame.jamming().slots, slot)
+      } by {
+        if slot != clear { lone_tone_leaves_clicks(frame, ignored, tone, clear, slot) }
+      }
+
+      nearly_full_mask(frame.jamming().slots, clear, frame.tones)
+    }
+  }
 }
 
 // Every clear tone is heard, and it would take a line for each tone to leave none clear.

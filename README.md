@@ -216,7 +216,7 @@ Proved of building and sending:
 - `message` has just the marker's tones and the codeword's, in the slots given above.
 - In frames and in runs, a wire fills the lines that its chargers and dimmers drown, and without hiss it changes nothing else. It refuses just the runs with a tone of n or above, and then changes nothing.
 
-To check what those say, read proved.stet, fit.stet and the claims in mains.stet, receiver.stet, marker.stet, grid.stet and wire.stet. The files in proofs/ are the reasons, and can be skipped.
+To check what those say, read proved_frames.stet, proved_listening.stet, fit.stet and the claims in mains.stet, receiver.stet, marker.stet, grid.stet and wire.stet. The files in proofs/ are the reasons, and can be skipped.
 
 Only tested:
 - **Both ends get the same codewords.** pinned.tests has checksums, for every number of tones and every distance, of the first codewords and of samples from all through the family that they come from. It also has 17 whole codebooks, built until the search gives up. slow/families.stet, which the gate doesn't run, builds and checks the whole of each family that comes from a finite field.

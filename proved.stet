@@ -1,388 +1,4 @@
-// The rules in NOTES.md that take several calls. This file is only here for its proofs, and users
-// can't import it.
-import ./bits {
-  clearing_a_bit, counts_add, fewer_bits, has_bit, low_bits, mask_fits, nearly_full_mask,
-  ones_are_bits, same_bits, some_bit, without,
-}
-import ./codewords { slots_apart, uses_each_tone_once }
-import ./fit {
-  count_faults, is_fault, is_heard, is_jammed, jammed_cells_are_heard, no_faults,
-  wholly_jammed_is_near, no_tone_repeats, slot_of, scores_keep_apart,
-}
-import ./grid { Grid, Jamming, ToneCount }
-import ./mains { Codebook, Decoded, Receiver, Report, SlotError }
-import ./marker { has_tone, is_in_message, is_marked, is_usable, shows_marker }
-import ./receiver { is_mostly_heard, is_verdict, lines_left_out }
-
-part proofs/jamming, proofs/listening
-
-// Rules 1 and 2.
-pub proof fn codewords_keep_both_rules(book: Codebook, command: Size, other: Size) {
-  require command < book.commands(), other < book.commands()
-  claim uses_each_tone_once(book.codeword(command), book.tones())
-  claim if other != command {
-    slots_apart(book.codeword(command), book.codeword(other)) >= book.distance()
-  }
-}
-
-// The decoder uses this count too, so a slip in it could loosen rule 3 and keep it proved.
-pub proof fn jamming_counts_its_lines(jamming: Jamming) {
-  spec lines = range_list(0, 64)
-
-  claim jamming.count()
-    == lines.count(tone => has_bit(jamming.tones, tone))
-      + lines.count(slot => has_bit(jamming.slots, slot))
-
-  ones_are_bits(jamming.tones, 64)
-  ones_are_bits(jamming.slots, 64)
-}
-
-// Sends a command under any jamming, with nothing else wrong.
-pub fn send_through(book: Codebook, command: Size, jamming: Jamming) -> Decoded {
-  require command < book.commands()
-
-  // Rule 3: less jamming than the distance is survived.
-  claim if jamming.count() < book.distance() { result is :exact(got) and got.command == command }
-
-  // Rule 5: however heavy it is, no other command comes out.
-  claim result is :undecodable(_) or (result is :exact(got) and got.command == command)
-
-  // Rule 6: with fewer jammed lines than tones, I'm told of just those in the frame.
-  claim if 2 < book.tones() and jamming.count() < book.tones() {
-    every line in 0..64 {
-      has_bit(reported(result).tones, line)
-          == (line < book.tones() and has_bit(jamming.tones, line))
-        and has_bit(reported(result).slots, line)
-          == (line < book.tones() and has_bit(jamming.slots, line))
-    }
-  }
-
-  claim if result is :exact(got) {
-    got.interference.missing == 0 and got.interference.stray == 0
-  }
-
-  var heard = book.encode(command)
-  heard.jam(jamming)
-  proof sent_has_no_faults(book.codeword(command), heard, jamming)
-  proof if jamming.count() < book.distance() { sent_fits_best(book, command, heard, jamming) }
-  proof if 2 < book.tones() and jamming.count() < book.tones() {
-    light_jamming_shows(book.codeword(command), heard, jamming)
-  }
-
-  book.decode(heard)
-}
-
-// Rule 8: when nothing is sent, fewer jammed lines than tones never pass for an exact match.
-pub fn listen_while_idle(book: Codebook, jamming: Jamming) -> Decoded {
-  claim if jamming.count() < book.tones() { result is not :exact(_) }
-
-  // However heavy the jamming is, a caller can tell from the report that it might be made up.
-  claim if result is :exact(got) { got.interference.jamming.count() >= book.tones() - 1 }
-
-  var heard = Grid.silent(book.tones())
-  heard.jam(jamming)
-  decoded = book.decode(heard)
-  proof if decoded is :exact(got) {
-    made_up_by_jamming(book.codeword(got.command), heard, jamming)
-  }
-
-  decoded
-}
-
-spec fn reported(decoded: Decoded) -> Jamming {
-  match decoded {
-    :exact(got) | :nearest(got) => got.interference.jamming
-    :undecodable(jamming) => jamming
-  }
-}
-
-// Rule 4: if two commands fit equally well and none fits better, I get neither.
-pub proof fn a_tie_is_undecodable(book: Codebook, heard: Grid, one: Size, other: Size) {
-  require heard.tones == book.tones(), one < book.commands(), other < book.commands(), one != other
-  require book.faults(one, heard) == book.faults(other, heard)
-  require every command in 0..book.commands() {
-    book.faults(command, heard) >= book.faults(one, heard)
-  }
-
-  claim book.decode(heard) is :undecodable(_)
-}
-
-// Rule 6, for any grid. I'm never told of jamming in a cell that was silent, and an exact match
-// accounts for every cell, so noise can't pass for one unless it has all of a codeword.
-pub proof fn a_report_is_true(book: Codebook, heard: Grid, tone: Size, slot: Size) {
-  require heard.tones == book.tones(), tone < heard.tones, slot < heard.tones
-
-  spec decoded = book.decode(heard)
-
-  claim if is_jammed(reported(decoded), tone, slot) { heard.has(tone, slot) }
-  claim if decoded is :exact(got) {
-    heard.has(tone, slot)
-      == (book.codeword(got.command)[slot] == tone
-        or is_jammed(got.interference.jamming, tone, slot))
-  }
-
-  if decoded is :exact(got) {
-    no_faults(book.codeword(got.command), heard, heard.jamming())
-  }
-}
-
-// A message that began before the receiver started has a first slot below 0.
-pub data Sending { first_slot: Int, command: Size }
-
-// What happened on a wire. `clicks` says, for each slot that's heard, whether it had one. Anything
-// may be heard on the `ignored` tones.
-pub data Scene {
-  sender: Codebook,
-  sendings: List<Sending>,
-  whines: u64,
-  clicks: List<Bool>,
-  ignored: u64 = 0,
-}
-
-// Whole messages were sent without overlapping, and nothing is wrong but the whines and clicks.
-pub spec fn Scene.gives(self, heard: [u64]) -> Bool {
-  n = @sender.tones()
-  @clicks.size == heard.size
-    and (every sent in @sendings { sent.command < @sender.commands() })
-    and (every one in @sendings {
-      every other in @sendings {
-        one == other or (one.first_slot - other.first_slot).abs() >= 3 * n + 2
-      }
-    })
-    and every at, slot in heard {
-      slot <= low_bits(n) and every tone in 0..n {
-        has_bit(@ignored, tone)
-          or has_bit(slot, tone)
-            == (has_bit(@whines, tone)
-              or @clicks[at]
-              or any sent in @sendings { @puts(sent, tone, at) })
-      }
-    }
-}
-
-pub spec fn Scene.puts(self, sent: Sending, tone: Int, at: Int) -> Bool {
-  sent.command < @sender.commands()
-    and is_in_message(@sender.codeword(sent.command), tone, at - sent.first_slot)
-}
-
-// The sender has the receiver's codebook, and perhaps more commands.
-pub spec fn has_added_to(sender: Codebook, book: Codebook) -> Bool {
-  sender.tones() == book.tones()
-    and sender.distance() == book.distance()
-    and sender.commands() >= book.commands()
-    and every command in 0..book.commands() { sender.codeword(command) == book.codeword(command) }
-}
-
-// Rule 9: the report is of a message that began at that slot, and names no other command. `start`
-// is the receiver's number for the scene's slot 0.
-pub spec fn Scene.has_sent(self, report: Report, start: Int) -> Bool {
-  any sent in @sendings {
-    match report {
-      :delivered(got) => got.first_slot == start + sent.first_slot and got.command == sent.command
-      :garbled(lost) => lost.first_slot == start + sent.first_slot
-    }
-  }
-}
-
-// Rule 10's conditions: all of the message is heard, the receiver has its command, and its jamming
-// is light.
-pub spec fn Scene.is_promised(self, sent: Sending, book: Codebook) -> Bool {
-  end = sent.first_slot + 3 * book.tones() + 2
-  0 <= sent.first_slot
-    and end <= @clicks.size
-    and sent.command < book.commands()
-    and (@ignored | @whines).count_ones() + count_clicks(@clicks[sent.first_slot..end])
-      <= min(book.distance() - 1, book.tones() - 2)
-}
-
-pub spec fn count_clicks(clicks: [Bool]) -> Int { clicks.count(is_click => is_click) }
-
-pub spec fn delivers(report: Report?, sent: Sending, start: Int) -> Bool {
-  report is some(:delivered(got))
-    and got.first_slot == start + sent.first_slot
-    and got.command == sent.command
-}
-
-// Rules 9 and 10, for a receiver's answer to each of the scene's slots.
-pub spec fn Scene.keeps_promises(self, answers: [Report?], book: Codebook, start: Int) -> Bool {
-  size = 3 * book.tones() + 2
-  answers.size == @clicks.size
-    and (every answer in answers {
-      if answer is some(report) { @has_sent(report, start) }
-    })
-    // A promised message is delivered at its last slot, and at no other.
-    and every sent in @sendings {
-      if @is_promised(sent, book) {
-        every at, answer in answers {
-          delivers(answer, sent, start) == (at + 1 == sent.first_slot + size)
-        }
-      }
-    }
-}
-
-// Gives these slots to a receiver that remembers none, as a new one does, and returns its answers.
-pub fn listen(take receiver: Receiver, scene: Scene, heard: [u64]) -> List<Report?>
-    fails SlotError {
-  spec book = (old receiver).book
-  spec start = (old receiver).slots_heard
-
-  proved require receiver.latest.is_empty(), receiver.ignored == scene.ignored
-  proved require has_added_to(scene.sender, receiver.book), scene.gives(heard)
-
-  spec size = 3 * book.tones() + 2
-
-  claim succeeds and scene.keeps_promises(result, book, start)
-
-  var answers = List<Report?>()
-  for at, slot in heard {
-    invariant receiver.slots_heard == start + at and answers.size == at
-    invariant receiver.latest.size == min(at, size)
-    invariant is_window(receiver.latest, heard, max(at - size, 0), scene.ignored)
-
-    // Each answer is about the message that would end at its slot, and keeps both rules.
-    invariant every done, answer in answers {
-      is_right(answer, book, scene, done + 1 - size, start)
-    }
-
-    answer = receiver.hear(slot)
-    proof if at + 1 >= size {
-      answer_is_right(answer, book, scene, heard, at + 1 - size, receiver.latest, start)
-    }
-
-    answers.push(answer)
-  }
-
-  answers
-}
-
-// Rules 9 and 10 hold again from each refusal to the next, whatever came before. A scene may start
-// and end anywhere in a message, so its first slot can be the refused one, corrected, or the next.
-pub fn listen_after_a_refusal(
-  take receiver: Receiver,
-  bad: u64,
-  scene: Scene,
-  heard: [u64],
-) -> List<Report?> fails SlotError {
-  proved require bad >= 1 << receiver.book.tones(), receiver.ignored == scene.ignored
-  proved require has_added_to(scene.sender, receiver.book), scene.gives(heard)
-  claim succeeds and scene.keeps_promises(result, (old receiver).book, (old receiver).slots_heard)
-
-  _ = receiver.hear(bad) catch _ {}
-  listen(receiver, scene, heard)
-}
-
-// Rule 16: whatever is heard after a refusal, a report is only ever of the slots since then.
-pub fn hear_after_a_refusal(edit receiver: Receiver, bad: u64, slots: [u64]) -> Report?
-    fails SlotError {
-  spec start = (old receiver).slots_heard
-
-  proved require bad >= 1 << receiver.book.tones()
-  claim if succeeds and result is some(report) { first_slot_of(report) >= start }
-
-  _ = receiver.hear(bad) catch _ {}
-  var answer: Report? = none
-  for at, slot in slots {
-    invariant receiver.slots_heard == start + at and receiver.latest.size <= at
-
-    answer = receiver.hear(slot)
-  }
-
-  answer
-}
-
-pub spec fn first_slot_of(report: Report) -> Int {
-  match report {
-    :delivered(got) => got.first_slot
-    :garbled(lost) => lost.first_slot
-  }
-}
-
-// Rule 10 again, for a receiver that may have heard anything before the message.
-pub fn hear_one_message(
-  edit receiver: Receiver,
-  scene: Scene,
-  sent: Sending,
-  heard: [u64],
-) -> Report? fails SlotError {
-  spec book = (old receiver).book
-  spec start = (old receiver).slots_heard
-
-  proved require receiver.ignored == scene.ignored, has_added_to(scene.sender, receiver.book)
-  proved require scene.gives(heard), heard.size == 3 * receiver.book.tones() + 2
-  proved require scene.sendings.has(sent), scene.is_promised(sent, receiver.book)
-  claim succeeds
-    and result is some(:delivered(got))
-    and got.first_slot == start
-    and got.command == sent.command
-
-  var answer: Report? = none
-  for at, slot in heard {
-    invariant receiver.slots_heard == start + at and at <= receiver.latest.size
-    invariant every done in 0..at {
-      receiver.latest[receiver.latest.size - at + done] == (heard[done] | scene.ignored)
-    }
-
-    invariant if at == heard.size {
-      answer is some(:delivered(got)) and got.first_slot == start and got.command == sent.command
-    }
-
-    answer = receiver.hear(slot)
-    proof if at + 1 == heard.size {
-      message_is_judged(answer, book, scene, heard, sent, receiver.latest, start)
-    }
-  }
-
-  answer
-}
-
-// Rule 14: two slots that differ only on the ignored tones get the same answer, and leave the
-// receiver the same, so no later answer differs either.
-pub fn hear_either(receiver: Receiver, slot: u64, changed: u64) -> ProofOnly<Bool> {
-  proved require (slot & ~receiver.ignored) == (changed & ~receiver.ignored)
-  claim result
-
-  var one = copy receiver, other = copy receiver
-  answer = one.hear(slot) catch _ {
-    _ = other.hear(changed) catch _ { return proof_only(identical(one, other)) }
-    return proof_only(false)
-  }
-
-  other_answer = other.hear(changed) catch _ { return proof_only(false) }
-  prove (slot | receiver.ignored) == (changed | receiver.ignored)
-  prove one.latest == other.latest
-  prove identical(one, other)
-  spec n = receiver.book.tones()
-  proof if answer is some(report) and other_answer is some(other_report) {
-    one_verdict(
-      report,
-      other_report,
-      receiver.book,
-      receiver.ignored,
-      one.latest[2 * n + 2..],
-      other.latest[2 * n + 2..],
-      one.slots_heard - (3 * n + 2),
-    )
-  }
-
-  proof_only(answer == other_answer and identical(one, other))
-}
-
-// The claims above would mean nothing if no scene gave a real message, so here is one that does.
-pub fn listen_on_a_quiet_wire(book: Codebook, command: Size) -> List<Report?> fails SlotError {
-  require command < book.commands()
-  claim succeeds
-    and result.size == 3 * book.tones() + 2
-    and delivers(result[result.size - 1], Sending { first_slot: 0, command }, 0)
-
-  heard = book.message(command)
-  sent = Sending { first_slot: 0, command }
-  scene = Scene {
-    sender: book,
-    sendings: [sent],
-    whines: 0,
-    clicks: List.filled(heard.size, false),
-  }
-
-  proof every_slot_fits(heard, book.tones())
-  listen(Receiver.new(book), scene, heard)
-}
+// The rules in NOTES.md that take several calls. A release proves the modules that this file
+// imports. They're only here for their proofs, and users can't import them.
+import ./proved_frames
+import ./proved_listening

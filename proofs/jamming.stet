@@ -1,7 +1,7 @@
 // What the decoder sees in a grid that is one codeword plus jamming.
-part of proved
+part of proved_frames
 
-spec fn is_word_under(word: [u8], heard: Grid, jamming: Jamming) -> Bool {
+pub spec fn is_word_under(word: [u8], heard: Grid, jamming: Jamming) -> Bool {
   uses_each_tone_once(word, heard.tones) and every tone in 0..heard.tones {
     every slot in 0..heard.tones {
       heard.has(tone, slot) == (word[slot] == tone or is_jammed(jamming, tone, slot))
@@ -11,7 +11,7 @@ spec fn is_word_under(word: [u8], heard: Grid, jamming: Jamming) -> Bool {
 
 // A jammed line that the grid doesn't show has just one cell outside the lines that it does show,
 // and the codeword has that cell.
-proof fn sent_has_no_faults(word: [u8], heard: Grid, jamming: Jamming) {
+pub proof fn sent_has_no_faults(word: [u8], heard: Grid, jamming: Jamming) {
   require is_word_under(word, heard, jamming)
   claim count_faults(word, heard, heard.jamming()) == 0
 
@@ -45,7 +45,7 @@ spec fn third(one: Int, other: Int) -> Int {
   if one != 0 and other != 0 { 0 } else if one != 1 and other != 1 { 1 } else { 2 }
 }
 
-proof fn lone_tone_leaves_clicks(heard: Grid, ignored: u64, tone: Int, clear: Int, slot: Int) {
+pub proof fn lone_tone_leaves_clicks(heard: Grid, ignored: u64, tone: Int, clear: Int, slot: Int) {
   require 0 <= tone < heard.tones, 0 <= clear < heard.tones, 0 <= slot < heard.tones, slot != clear
   require heard.fills(ignored), heard.is_alone_besides(ignored, tone, clear)
   claim heard.shows_click(slot)
@@ -83,7 +83,7 @@ proof fn lone_slot_leaves_whines(heard: Grid, clear: Int, slot: Int, tone: Int) 
 }
 
 // A rival with no faults would be all heard, and that takes as much jamming as the distance.
-proof fn sent_fits_best(book: Codebook, command: Size, heard: Grid, jamming: Jamming) {
+pub proof fn sent_fits_best(book: Codebook, command: Size, heard: Grid, jamming: Jamming) {
   require command < book.commands(), heard.tones == book.tones(), jamming.count() < book.distance()
   require is_word_under(book.codeword(command), heard, jamming), book.faults(command, heard) == 0
   claim book.fits_best(command, heard)
@@ -122,7 +122,7 @@ proof fn light_jamming_shows(word: [u8], heard: Grid, jamming: Jamming) {
 }
 
 // A line is full without being jammed only if all of the jamming runs across it.
-proof fn row_filled_by_clicks(word: [u8], heard: Grid, jamming: Jamming, tone: Int) {
+pub proof fn row_filled_by_clicks(word: [u8], heard: Grid, jamming: Jamming, tone: Int) {
   require is_word_under(word, heard, jamming), jamming.count() < heard.tones
   require heard.is_full_row(tone), not has_bit(jamming.tones, tone)
 
@@ -219,7 +219,7 @@ proof fn made_up_by_jamming(word: [u8], heard: Grid, jamming: Jamming) {
   }
 }
 
-proof fn cover_takes_all_lines(word: [u8], tones: ToneCount, jamming: Jamming) {
+pub proof fn cover_takes_all_lines(word: [u8], tones: ToneCount, jamming: Jamming) {
   require uses_each_tone_once(word, tones)
   require every slot in 0..tones { is_jammed(jamming, word[slot], slot) }
   claim jamming.count() >= tones

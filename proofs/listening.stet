@@ -1,5 +1,5 @@
 // Why a receiver keeps rules 9 and 10.
-part of proved
+part of proved_listening
 
 // Both rules, for the answer about the scene's slots from `first` on. The receiver numbers the
 // scene's slots from `start`.

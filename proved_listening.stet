@@ -1,4 +1,7 @@
 // The rules in NOTES.md on listening to a wire, which are 9, 10, 14 and 16.
+//
+// A slot has a position in its scene, and a number that the receiver gives it. Here and in the
+// proofs, `origin` is the receiver's number for position 0.
 import ./bits {
   clearing_a_bit, counts_add, fewer_bits, has_bit, low_bits, mask_fits, nearly_full_mask, same_bits,
   without,
@@ -63,14 +66,25 @@ pub spec fn has_added_to(sender: Codebook, book: Codebook) -> Bool {
     and every command in 0..book.commands() { sender.codeword(command) == book.codeword(command) }
 }
 
-// Rule 9: the report is of a message that began at that slot, and names no other command. `start`
-// is the receiver's number for the scene's slot 0.
-pub spec fn Scene.has_sent(self, report: Report, start: Int) -> Bool {
+pub spec fn first_slot_of(report: Report) -> Int {
+  match report {
+    :delivered(got) => got.first_slot
+    :garbled(lost) => lost.first_slot
+  }
+}
+
+// The report is a delivery of this message, with its own first slot and command.
+pub spec fn delivers(report: Report?, sent: Sending, origin: Int) -> Bool {
+  report is some(:delivered(got))
+    and got.first_slot == origin + sent.first_slot
+    and got.command == sent.command
+}
+
+// Rule 9: the report is of a message that began at that slot, and names no other command.
+pub spec fn Scene.has_sent(self, report: Report, origin: Int) -> Bool {
   any sent in @sendings {
-    match report {
-      :delivered(got) => got.first_slot == start + sent.first_slot and got.command == sent.command
-      :garbled(lost) => lost.first_slot == start + sent.first_slot
-    }
+    first_slot_of(report) == origin + sent.first_slot
+      and (report is :garbled(_) or delivers(report, sent, origin))
   }
 }
 
@@ -87,24 +101,18 @@ pub spec fn Scene.is_promised(self, sent: Sending, book: Codebook) -> Bool {
 
 pub spec fn count_clicks(clicks: [Bool]) -> Int { clicks.count(is_click => is_click) }
 
-pub spec fn delivers(report: Report?, sent: Sending, start: Int) -> Bool {
-  report is some(:delivered(got))
-    and got.first_slot == start + sent.first_slot
-    and got.command == sent.command
-}
-
 // Rules 9 and 10, for a receiver's answer to each of the scene's slots.
-pub spec fn Scene.keeps_promises(self, answers: [Report?], book: Codebook, start: Int) -> Bool {
+pub spec fn Scene.keeps_promises(self, answers: [Report?], book: Codebook, origin: Int) -> Bool {
   size = 3 * book.tones() + 2
   answers.size == @clicks.size
     and (every answer in answers {
-      if answer is some(report) { @has_sent(report, start) }
+      if answer is some(report) { @has_sent(report, origin) }
     })
     // A promised message is delivered at its last slot, and at no other.
     and every sent in @sendings {
       if @is_promised(sent, book) {
         every at, answer in answers {
-          delivers(answer, sent, start) == (at + 1 == sent.first_slot + size)
+          delivers(answer, sent, origin) == (at + 1 == sent.first_slot + size)
         }
       }
     }
@@ -114,29 +122,29 @@ pub spec fn Scene.keeps_promises(self, answers: [Report?], book: Codebook, start
 pub fn listen(take receiver: Receiver, scene: Scene, heard: [u64]) -> List<Report?>
     fails SlotError {
   spec book = (old receiver).book
-  spec start = (old receiver).slots_heard
+  spec origin = (old receiver).slots_heard
 
   proved require receiver.latest.is_empty(), receiver.ignored == scene.ignored
   proved require has_added_to(scene.sender, receiver.book), scene.gives(heard)
 
   spec size = 3 * book.tones() + 2
 
-  claim succeeds and scene.keeps_promises(result, book, start)
+  claim succeeds and scene.keeps_promises(result, book, origin)
 
   var answers = List<Report?>()
   for at, slot in heard {
-    invariant receiver.slots_heard == start + at and answers.size == at
+    invariant receiver.slots_heard == origin + at and answers.size == at
     invariant receiver.latest.size == min(at, size)
     invariant is_window(receiver.latest, heard, max(at - size, 0), scene.ignored)
 
     // Each answer is about the message that would end at its slot, and keeps both rules.
     invariant every done, answer in answers {
-      is_right(answer, book, scene, done + 1 - size, start)
+      is_right(answer, book, scene, done + 1 - size, origin)
     }
 
     answer = receiver.hear(slot)
     proof if at + 1 >= size {
-      answer_is_right(answer, book, scene, heard, at + 1 - size, receiver.latest, start)
+      answer_is_right(answer, book, scene, heard, at + 1 - size, receiver.latest, origin)
     }
 
     answers.push(answer)
@@ -161,33 +169,8 @@ pub fn listen_after_a_refusal(
   listen(receiver, scene, heard)
 }
 
-// Rule 16: whatever is heard after a refusal, a report is only ever of the slots since then.
-pub fn hear_after_a_refusal(edit receiver: Receiver, bad: u64, slots: [u64]) -> Report?
-    fails SlotError {
-  spec start = (old receiver).slots_heard
-
-  proved require bad >= 1 << receiver.book.tones()
-  claim if succeeds and result is some(report) { first_slot_of(report) >= start }
-
-  _ = receiver.hear(bad) catch _ {}
-  var answer: Report? = none
-  for at, slot in slots {
-    invariant receiver.slots_heard == start + at and receiver.latest.size <= at
-
-    answer = receiver.hear(slot)
-  }
-
-  answer
-}
-
-pub spec fn first_slot_of(report: Report) -> Int {
-  match report {
-    :delivered(got) => got.first_slot
-    :garbled(lost) => lost.first_slot
-  }
-}
-
-// Rule 10 again, for a receiver that may have heard anything before the message.
+// Rule 10 again, for a receiver that may have heard anything before the message. The scene is just
+// that message's slots.
 pub fn hear_one_message(
   edit receiver: Receiver,
   scene: Scene,
@@ -195,31 +178,66 @@ pub fn hear_one_message(
   heard: [u64],
 ) -> Report? fails SlotError {
   spec book = (old receiver).book
-  spec start = (old receiver).slots_heard
+  spec origin = (old receiver).slots_heard
 
   proved require receiver.ignored == scene.ignored, has_added_to(scene.sender, receiver.book)
   proved require scene.gives(heard), heard.size == 3 * receiver.book.tones() + 2
   proved require scene.sendings.has(sent), scene.is_promised(sent, receiver.book)
-  claim succeeds
-    and result is some(:delivered(got))
-    and got.first_slot == start
-    and got.command == sent.command
+  claim succeeds and delivers(result, sent, origin)
 
   var answer: Report? = none
   for at, slot in heard {
-    invariant receiver.slots_heard == start + at and at <= receiver.latest.size
+    invariant receiver.slots_heard == origin + at and at <= receiver.latest.size
     invariant every done in 0..at {
       receiver.latest[receiver.latest.size - at + done] == (heard[done] | scene.ignored)
     }
 
-    invariant if at == heard.size {
-      answer is some(:delivered(got)) and got.first_slot == start and got.command == sent.command
-    }
+    invariant if at == heard.size { delivers(answer, sent, origin) }
 
     answer = receiver.hear(slot)
     proof if at + 1 == heard.size {
-      message_is_judged(answer, book, scene, heard, sent, receiver.latest, start)
+      message_is_judged(answer, book, scene, heard, sent, receiver.latest, origin)
     }
+  }
+
+  answer
+}
+
+// The claims of rules 9 and 10 would mean nothing if no scene gave a real message, so here is one
+// that does.
+pub fn listen_on_a_quiet_wire(book: Codebook, command: Size) -> List<Report?> fails SlotError {
+  require command < book.commands()
+  claim succeeds
+    and result.size == 3 * book.tones() + 2
+    and delivers(result[result.size - 1], Sending { first_slot: 0, command }, 0)
+
+  heard = book.message(command)
+  sent = Sending { first_slot: 0, command }
+  scene = Scene {
+    sender: book,
+    sendings: [sent],
+    whines: 0,
+    clicks: List.filled(heard.size, false),
+  }
+
+  proof every_slot_fits(heard, book.tones())
+  listen(Receiver.new(book), scene, heard)
+}
+
+// Rule 16: whatever is heard after a refusal, a report is only ever of the slots since then.
+pub fn hear_after_a_refusal(edit receiver: Receiver, bad: u64, slots: [u64]) -> Report?
+    fails SlotError {
+  spec origin = (old receiver).slots_heard
+
+  proved require bad >= 1 << receiver.book.tones()
+  claim if succeeds and result is some(report) { first_slot_of(report) >= origin }
+
+  _ = receiver.hear(bad) catch _ {}
+  var answer: Report? = none
+  for at, slot in slots {
+    invariant receiver.slots_heard == origin + at and receiver.latest.size <= at
+
+    answer = receiver.hear(slot)
   }
 
   answer
@@ -227,7 +245,11 @@ pub fn hear_one_message(
 
 // Rule 14: two slots that differ only on the ignored tones get the same answer, and leave the
 // receiver the same, so no later answer differs either.
-pub fn hear_either(receiver: Receiver, slot: u64, changed: u64) -> ProofOnly<Bool> {
+pub fn ignored_tones_change_nothing(
+  receiver: Receiver,
+  slot: u64,
+  changed: u64,
+) -> ProofOnly<Bool> {
   proved require (slot & ~receiver.ignored) == (changed & ~receiver.ignored)
   claim result
 
@@ -255,24 +277,4 @@ pub fn hear_either(receiver: Receiver, slot: u64, changed: u64) -> ProofOnly<Boo
   }
 
   proof_only(answer == other_answer and identical(one, other))
-}
-
-// The claims above would mean nothing if no scene gave a real message, so here is one that does.
-pub fn listen_on_a_quiet_wire(book: Codebook, command: Size) -> List<Report?> fails SlotError {
-  require command < book.commands()
-  claim succeeds
-    and result.size == 3 * book.tones() + 2
-    and delivers(result[result.size - 1], Sending { first_slot: 0, command }, 0)
-
-  heard = book.message(command)
-  sent = Sending { first_slot: 0, command }
-  scene = Scene {
-    sender: book,
-    sendings: [sent],
-    whines: 0,
-    clicks: List.filled(heard.size, false),
-  }
-
-  proof every_slot_fits(heard, book.tones())
-  listen(Receiver.new(book), scene, heard)
 }

@@ -1,23 +1,23 @@
-// Why a receiver keeps rules 9 and 10.
+// Why a receiver keeps rules 9, 10 and 14. `first` is always a position in the scene, and the
+// receiver's number for that slot is `origin + first`.
 part of proved_listening
 
-// Both rules, for the answer about the scene's slots from `first` on. The receiver numbers the
-// scene's slots from `start`.
-spec fn is_right(answer: Report?, book: Codebook, scene: Scene, first: Int, start: Int) -> Bool {
-  (if answer is some(report) { scene.has_sent(report, start) } else { true })
-    and (if answer is some(:delivered(got)) { got.first_slot == start + first } else { true })
+// Rules 9 and 10, for the answer about the scene's slots from `first` on.
+spec fn is_right(answer: Report?, book: Codebook, scene: Scene, first: Int, origin: Int) -> Bool {
+  (if answer is some(report) { scene.has_sent(report, origin) } else { true })
+    and (if answer is some(:delivered(got)) { got.first_slot == origin + first } else { true })
     and every sent in scene.sendings {
       if sent.first_slot == first and scene.is_promised(sent, book) {
-        delivers(answer, sent, start)
+        delivers(answer, sent, origin)
       }
     }
 }
 
-// The slots are those that were heard from `start` on, with the ignored tones set.
-spec fn is_window(slots: [u64], heard: [u64], start: Int, ignored: u64) -> Bool {
-  0 <= start
-    and start + slots.size <= heard.size
-    and every at in 0..slots.size { slots[at] == (heard[start + at] | ignored) }
+// The slots are those that were heard from `first` on, with the ignored tones set.
+spec fn is_window(slots: [u64], heard: [u64], first: Int, ignored: u64) -> Bool {
+  0 <= first
+    and first + slots.size <= heard.size
+    and every at in 0..slots.size { slots[at] == (heard[first + at] | ignored) }
 }
 
 proof fn answer_is_right(
@@ -27,25 +27,25 @@ proof fn answer_is_right(
   heard: [u64],
   first: Int,
   slots: [u64],
-  start: Int,
+  origin: Int,
 ) {
   require has_added_to(scene.sender, book), scene.gives(heard)
   require slots.size == 3 * book.tones() + 2, is_window(slots, heard, first, scene.ignored)
   require (answer is not none) == shows_marker(slots, book.tones())
   require if answer is some(report) {
     Grid.of_slots(slots[2 * book.tones() + 2..]) returns frame
-      and is_verdict(report, book, scene.ignored, frame, start + first)
+      and is_verdict(report, book, scene.ignored, frame, origin + first)
   }
 
-  claim is_right(answer, book, scene, first, start)
+  claim is_right(answer, book, scene, first, origin)
 
   if answer is not none { marker_starts_a_message(scene, heard, first, slots) }
   if scene.sendings.first_where(each => each.first_slot == first) is some(sent) {
-    message_is_judged(answer, book, scene, heard, sent, slots, start + first)
+    message_is_judged(answer, book, scene, heard, sent, slots, origin)
   }
 }
 
-// The slots hold this message, and `start` is the receiver's number for the first of them.
+// The slots hold this message, so nothing else is delivered, and it is if that's promised.
 proof fn message_is_judged(
   answer: Report?,
   book: Codebook,
@@ -53,7 +53,7 @@ proof fn message_is_judged(
   heard: [u64],
   sent: Sending,
   slots: [u64],
-  start: Int,
+  origin: Int,
 ) {
   require has_added_to(scene.sender, book), scene.gives(heard), scene.sendings.has(sent)
   require slots.size == 3 * book.tones() + 2,
@@ -61,14 +61,12 @@ proof fn message_is_judged(
   require (answer is not none) == shows_marker(slots, book.tones())
   require if answer is some(report) {
     Grid.of_slots(slots[2 * book.tones() + 2..]) returns frame
-      and is_verdict(report, book, scene.ignored, frame, start)
+      and is_verdict(report, book, scene.ignored, frame, origin + sent.first_slot)
   }
 
-  claim if answer is some(:delivered(got)) {
-    got.first_slot == start and got.command == sent.command
+  claim if answer is some(:delivered(_)) or scene.is_promised(sent, book) {
+    delivers(answer, sent, origin)
   }
-
-  claim if scene.is_promised(sent, book) { answer is some(:delivered(_)) }
 
   spec n = book.tones()
   spec word = scene.sender.codeword(sent.command)
@@ -159,20 +157,20 @@ proof fn whole_word_is_mostly_heard(word: [u8], frame: Grid, lines: Jamming) {
 
 // A marked tone isn't a whine or a click, so it was sent twice running, and only a marker does
 // that.
-proof fn marker_starts_a_message(scene: Scene, heard: [u64], start: Int, slots: [u64]) {
+proof fn marker_starts_a_message(scene: Scene, heard: [u64], first: Int, slots: [u64]) {
   require scene.gives(heard), slots.size == 3 * scene.sender.tones() + 2
-  require is_window(slots, heard, start, scene.ignored)
+  require is_window(slots, heard, first, scene.ignored)
   require shows_marker(slots, scene.sender.tones())
-  claim any sent in scene.sendings { sent.first_slot == start }
+  claim any sent in scene.sendings { sent.first_slot == first }
 
   spec n = scene.sender.tones()
   count_range(range_list(0, n), tone => is_marked(slots, n, tone))
   prove every tone in 0..n {
     if is_marked(slots, n, tone) {
-      any sent in scene.sendings { sent.first_slot == start }
+      any sent in scene.sendings { sent.first_slot == first }
     }
   } by {
-    spec at = start + 2 * tone + 1
+    spec at = first + 2 * tone + 1
     prove not has_bit(scene.ignored, tone)
     prove not has_bit(scene.whines, tone)
     prove not scene.clicks[at]
@@ -182,7 +180,7 @@ proof fn marker_starts_a_message(scene: Scene, heard: [u64], start: Int, slots: 
         and scene.sendings.first_where(each => scene.puts(each, tone, at + 1)) is some(other) {
       prove one == other
       no_tone_repeats(scene.sender.codeword(one.command), n)
-      prove one.first_slot == start
+      prove one.first_slot == first
     }
   }
 }
@@ -355,6 +353,7 @@ proof fn every_slot_fits(slots: [u64], tones: ToneCount) {
   claim every slot in slots { slot <= low_bits(tones) } by { mask_fits(slot, tones) }
 }
 
+// The same frame can't have two verdicts.
 proof fn one_verdict(
   one: Report,
   other: Report,
@@ -362,10 +361,10 @@ proof fn one_verdict(
   ignored: u64,
   slots: [u64],
   same: [u64],
-  start: Int,
+  first_slot: Int,
 ) {
   require slots == same, slots.size == book.tones()
-  require Grid.of_slots(slots) returns frame and is_verdict(one, book, ignored, frame, start)
-  require Grid.of_slots(same) returns frame and is_verdict(other, book, ignored, frame, start)
+  require Grid.of_slots(slots) returns frame and is_verdict(one, book, ignored, frame, first_slot)
+  require Grid.of_slots(same) returns frame and is_verdict(other, book, ignored, frame, first_slot)
   claim one == other
 }

@@ -36,6 +36,10 @@ fn main() {
     for chance in [0.01, 0.05] {
       hiss = Noise { missing_chance: chance, stray_chance: chance }
       measure(book, "hiss of {chance}", hiss)
+      if tones == 8 {
+        measure(book, "  ignoring six tones", hiss, [0, 1, 2, 3, 4, 5])
+      }
+
       jammed = Noise {
         ..hiss,
         chargers: [Charger { tone: 2 }, Charger { tone: 5 }],

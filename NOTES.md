@@ -22,18 +22,9 @@ None.
 16. No report is of slots from both sides of a refusal. With n tones, there's none, not even garbled, until 3n + 2 more slots have been accepted.
 
 ## Other rules
-- A drowned tone reads as heard, as it does on a threshold detector, so a jammed tone is a full row and a jammed slot is a full column. A row that's only partly lit counts as stray tones, and a tone that fades out counts as missing.
-- Jammed tones and jammed slots count together against the distance.
-- If all slots but one are jammed, the one tone heard in the clear slot isn't reported as a whine, though its row is full. The same goes for a click when all tones but one are jammed.
-- With two tones, one whine and one click make the same grid. It's reported as a click, and the command is right either way.
-- A codebook has at least one command. With just one there can be no tie, so every grid gives that command, and its distance may be more than its tones.
-- On a simulated wire, tones go missing or stray before the jamming is added, so a jammed line is always full. A charger above the tones of the frame or run has no effect.
-- With n tones, a message has 3n + 2 slots: a silent slot, the marker, a silent slot, and the codeword. The marker is every tone twice, rising.
-- After each slot, a receiver judges the latest 3n + 2 as a possible message, whatever it reported before, unless it refused a slot partway through them. A tone is usable unless it's ignored, or it's heard in all of them, or either of its marker slots has every tone. There's a report only if at least two of the usable tones, and more than half of them, are heard in both of their marker slots.
-- That report is delivered if the last n slots decode to a command, and the ignored tones and those slots' jammed lines, missing tones and stray tones together are fewer than the distance and fewer than n, and rule 15 is met. Otherwise it's garbled, and names no command.
-- An ignored tone counts as one jammed line against the distance, because it hides as much of a codeword as a whine does.
-- A receiver's list of tones to ignore is fixed when it's made, and its order and repeats don't matter. With n tones, it's refused if it has a tone below 0 or of n or above, or else if it leaves fewer than two tones. The error names the first such tone.
-- A receiver judges by the tones that it doesn't ignore. A slot that has all of those counts as having every tone, in the marker and in the frame, and commands are compared on them. An ignored tone is never reported as a whine, or counted as missing or stray.
-- The rule for a line that the signal itself fills goes by those tones too. If all of a frame's slots but one are jammed, and just one of those tones is heard in the clear slot, it isn't reported as a whine. If all of those tones but one are jammed, the one slot that has the last isn't reported as a click.
-- A receiver numbers the slots that it accepts from 0, and goes on with that numbering after a refusal. A report's clicks are numbered from the start of its frame, and jamming elsewhere in the message isn't reported.
+- **Finding a marker.** After each slot, a receiver with n tones judges the latest 3n + 2 as a possible message, whatever it reported before, subject to rule 16. A tone is *usable* unless it's ignored, or it's heard in all of those slots, or either of its marker slots has every tone. The marker is found if at least two of the usable tones, and more than half of them, are heard in both of their marker slots.
+- **A line that the signal itself fills isn't jamming.** This goes by the tones that aren't ignored. If all of a frame's slots but one are jammed, and just one tone is heard in the clear slot, it isn't reported as a whine, though its row is full. If all tones but one are jammed, and just one slot has the last, it isn't reported as a click. In a codebook of two tones, one whine and one click make the same grid, which is reported as a click, and the command is right either way.
+- A report's clicks are numbered from the start of its frame, and jamming elsewhere in the message isn't reported.
 - The error for a bad slot has its position in the wire's run, or the number that the receiver would have given it.
+- A codebook has at least one command. With just one there can be no tie, so every grid decodes to that command, and its distance may be more than its tones.
+- On a simulated wire, tones go missing or stray before the jamming is added, so a jammed line is always full. A charger above the tones of the frame or run has no effect.

@@ -1,5 +1,5 @@
-// A plain decoder and receiver, written from the words of SPEC.md and NOTES.md. They look at one
-// cell at a time, and use the package only to read a codeword or a cell.
+// A plain decoder and receiver, written from the words of SPEC.md, README.md and NOTES.md. They
+// look at one cell at a time, and use the package only to read a codeword or a cell.
 import ./mains { Codebook, Decoded, Delivery, Grid, Interference, Jamming, Loss, Reception, Report }
 
 pub fn plain_decode(book: Codebook, heard: Grid, ignored: [Int] = []) -> Decoded {

@@ -38,8 +38,6 @@ pub spec fn fits_in(mask: u64, width: Int) -> Bool {
 pub proof fn same_bits(one: u64, other: u64) {
   require every bit in 0..64 { has_bit(one, bit) == has_bit(other, bit) }
   claim one == other
-
-  first_bit(one ^ other)
 }
 
 // The trailing zeros end at a bit that the mask has.

@@ -192,8 +192,6 @@ pub fn hear_one_message(
       receiver.latest[receiver.latest.size - at + done] == (heard[done] | scene.ignored)
     }
 
-    invariant if at == heard.size { delivers(answer, sent, origin) }
-
     answer = receiver.hear(slot)
     proof if at + 1 == heard.size {
       message_is_judged(answer, book, scene, heard, sent, receiver.latest, origin)

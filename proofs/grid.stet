@@ -59,7 +59,6 @@ proof fn lone_tone(grid: Grid, ignored: u64, rows: u64, columns: u64) {
   one_bit(whines)
   all_bits_but_one(columns, grid.tones)
   if applies {
-    prove has_bit(whines, whines.trailing_zeros())
     alone_in_column(grid, ignored, rows, columns, whines.trailing_zeros(), clear.trailing_zeros())
   }
 }
@@ -99,7 +98,6 @@ proof fn two_tones_read_either_way(grid: Grid, ignored: u64, rows: u64, columns:
   }
 
   if grid.tones == 2 {
-    mask_fits(rows, 2)
     mask_fits(columns, 2)
     prove ignored == 0
   }

@@ -141,14 +141,16 @@ fn judge(book: Codebook, ignored: u64, frame: Grid, first_slot: Int) -> Report {
   // An ignored tone hides as much as a whine, so it's left out with the jamming. It isn't reported.
   jamming = frame.jamming_besides(ignored)
   left_out = Jamming { ..jamming, tones: jamming.tones | ignored }
-  if book.best_fit(frame, left_out) is some(best)
-      and is_light_damage(book, left_out.count() + best.faults())
-      and hears_most(book.codeword(best.command), frame, left_out) {
-    interference = Interference { jamming, missing: best.missing, stray: best.stray }
-    return :delivered(Delivery { first_slot, command: best.command, interference })
-  }
+  garbled = Report.garbled(Loss { first_slot, jamming })
 
-  :garbled(Loss { first_slot, jamming })
+  // If those lines alone are too much damage, there's no need to score the codewords.
+  if not is_light_damage(book, left_out.count()) { return garbled }
+  best = book.best_fit(frame, left_out) else return garbled
+  if not is_light_damage(book, left_out.count() + best.faults()) { return garbled }
+  if not hears_most(book.codeword(best.command), frame, left_out) { return garbled }
+
+  interference = Interference { jamming, missing: best.missing, stray: best.stray }
+  :delivered(Delivery { first_slot, command: best.command, interference })
 }
 
 // Damage that reaches the distance may hide a command that the sender has added. A lone codeword's
